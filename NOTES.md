@@ -1,0 +1,13 @@
+# Notes
+
+## Open questions
+- SPEC.md doesn't say whether a coding's error includes its tail. The searched coding has to be no worse by both readings: over the recording alone, and with the tail counted against silence. Error is the sum of the squared differences.
+- SPEC.md doesn't say what recordings look like. They're taken to be WAV files of mono 16-bit PCM, all at one sample rate. Others are refused, not converted.
+
+## Rules that always hold
+1. Every fragment begins and ends with the decoder at rest.
+2. A fragment sounds exactly the same whatever is played before it.
+3. The tail is short, and never swings wider than the voice left the decoder.
+4. The searched coding is used only when its error is no worse than the greedy one's.
+5. An announcement is just the fragments asked for, in order. If any is missing, nothing is written.
+6. A bank gives back what was put in it, and a damaged one is refused, not played.
