@@ -1,0 +1,60 @@
+// Codes a recording both ways, measures what each would play, and chooses between them.
+import ./decoder { Code, sound }
+import ./distortion { error_up_to, squared_error }
+import ./fragment { Fragment }
+import ./greedy
+import ./search
+import ./stream { unpacked }
+
+pub type Method = searched | greedy
+
+// A coding's squared error, over the length of the recording and over all that's played.
+pub data Error { voice: i128, with_tail: i128 }
+
+pub data Coding { fragment: Fragment, method: Method, searched_error: Error, greedy_error: Error }
+
+pub fn encode(recording: [i16]) -> Coding {
+  claim is_no_worse(result.fragment, Fragment.with_tail(greedy.encode(recording)), recording)
+
+  // None of the voice is cut off, and little is added.
+  claim recording.size <= unpacked(result.fragment.bytes).size <= recording.size + 54
+
+  choose(
+    searched: Fragment.with_tail(search.encode(recording)),
+    fallback: Fragment.with_tail(greedy.encode(recording)),
+    recording: recording,
+  )
+}
+
+spec fn is_no_worse(fragment: Fragment, rival: Fragment, recording: [i16]) -> Bool {
+  ours = sound(unpacked(fragment.bytes))
+  theirs = sound(unpacked(rival.bytes))
+  error_up_to(recording.size, ours, recording) <= error_up_to(recording.size, theirs, recording)
+    and error_up_to(ours.size, ours, recording) <= error_up_to(theirs.size, theirs, recording)
+}
+
+fn choose(take searched: Fragment, take fallback: Fragment, recording: [i16]) -> Coding {
+  require searched.sample_count() >= recording.size, fallback.sample_count() >= recording.size
+
+  claim (result.method == :searched) == is_no_worse(old searched, old fallback, recording)
+  claim result.fragment == if result.method == :searched { old searched } else { old fallback }
+
+  searched_error = measure(searched, recording)
+  greedy_error = measure(fallback, recording)
+  if searched_error.voice <= greedy_error.voice
+      and searched_error.with_tail <= greedy_error.with_tail {
+    Coding { fragment: searched, method: :searched, searched_error, greedy_error }
+  } else {
+    Coding { fragment: fallback, method: :greedy, searched_error, greedy_error }
+  }
+}
+
+fn measure(fragment: Fragment, recording: [i16]) -> Error {
+  require fragment.sample_count() >= recording.size
+
+  played = fragment.play()
+  Error {
+    voice: squared_error(recording.size, played, recording),
+    with_tail: squared_error(played.size, played, recording),
+  }
+}
