@@ -1,0 +1,82 @@
+// Reads and writes WAV files of mono 16-bit PCM.
+import cursor
+
+must not panic
+
+// A header also has the bytes for each second, which have to fit in 32 bits.
+pub type SampleRate = Int where 1 <= it < 1 << 31
+
+pub data Audio { rate: SampleRate, samples: List<i16> }
+
+pub table Problem | message: Str {
+  not_wav         | "it isn't a WAV file"
+  truncated       | "the WAV file is cut short"
+  malformed       | "the WAV file is damaged"
+  not_mono        | "it isn't mono"
+  not_16_bit_pcm  | "it isn't 16-bit PCM"
+}
+
+const header_size = 44
+const pcm_tag = 1
+const extensible_tag = 0xFFFE
+
+// The most that the format's 32-bit sizes allow.
+pub const max_samples = ((1 << 32) - 1 - (header_size - 8)) / 2
+
+pub fn decode(file: [u8]) -> Audio fails Problem {
+  if not (file.size >= 12 and file.starts_with("RIFF") and file[8..].starts_with("WAVE")) {
+    fail :not_wav
+  }
+
+  read_chunks(file[12..]) catch cursor.Error(_) { fail :truncated }
+}
+
+fn read_chunks(chunks: [u8]) -> Audio {
+  var input = cursor.new(chunks), rate: SampleRate? = none
+  loop {
+    id = input.bytes(4)
+    size = input.le32()
+    body = input.bytes(size)
+    if id == "fmt ".bytes { rate = read_format(body) }
+    if id == "data".bytes {
+      if size % 2 != 0 { fail Problem.malformed }
+      return Audio {
+        rate: rate else fail Problem.malformed,
+        samples: List.filled_by(body.size / 2, at => i16.wrap(body.load_le16(2 * at))),
+      }
+    }
+
+    _ = input.bytes(size % 2)  // A chunk is padded to an even size.
+  }
+}
+
+fn read_format(body: [u8]) -> SampleRate fails Problem {
+  if body.size < 16 { fail :malformed }
+  var tag = body.load_le16(0)
+  if tag == extensible_tag { tag = body.le16(24) else fail :malformed }
+  (channels, rate, bits) = (body.load_le16(2), body.load_le32(4), body.load_le16(14))
+  if channels != 1 { fail :not_mono }
+  if tag != pcm_tag or bits != 16 { fail :not_16_bit_pcm }
+  SampleRate.of(rate) else fail :malformed
+}
+
+pub fn encode(audio: Audio) -> List<u8> {
+  require audio.samples.size <= max_samples
+
+  data_size = u32(2 * audio.samples.size)
+  var file = List<u8>()
+  file.extend("RIFF")
+  file.put_le32(header_size - 8 + data_size)
+  file.extend("WAVEfmt ")
+  file.put_le32(16)
+  file.put_le16(pcm_tag)
+  file.put_le16(1)  // Channels
+  file.put_le32(u32(audio.rate))
+  file.put_le32(u32(2 * audio.rate))  // Bytes in a second
+  file.put_le16(2)                    // Bytes in a sample
+  file.put_le16(16)                   // Bits in a sample
+  file.extend("data")
+  file.put_le32(data_size)
+  for sample in audio.samples { file.put_le16(u16.wrap(sample)) }
+  file
+}
