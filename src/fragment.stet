@@ -51,6 +51,17 @@ pub fn Fragment.with_tail(voice: [Code]) -> Fragment {
   Fragment { bytes: stream.pack(codes) }
 }
 
+pub fn Fragment.empty() -> Fragment { Fragment { bytes: [] } }
+
+pub fn Fragment.append(edit self, next: Fragment) {
+  claim @bytes == old @bytes + next.bytes
+  claim sound(unpacked(@bytes)) == sound(unpacked(old @bytes)) + sound(unpacked(next.bytes))
+
+  proof stream.unpacks_in_parts(@bytes, next.bytes)
+  proof decoder.joins_cleanly(unpacked(@bytes), unpacked(next.bytes))
+  @bytes.extend(next.bytes)
+}
+
 pub fn Fragment.sample_count(self) -> Int { codes_per_byte * @bytes.size }
 
 // What the fragment sounds like by itself.

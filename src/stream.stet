@@ -10,6 +10,10 @@ pub spec fn unpacked(bytes: [u8]) -> [Code] {
   unpacked(bytes[..bytes.size - 1]) + [byte % 4, byte / 4 % 4, byte / 16 % 4, byte / 64]
 }
 
+pub proof fn unpacks_in_parts(first: [u8], second: [u8]) {
+  claim unpacked(first + second) == unpacked(first) + unpacked(second)
+}
+
 pub fn pack(codes: [Code]) -> List<u8> {
   require codes.size % codes_per_byte == 0
 
