@@ -1,0 +1,19 @@
+// What fragments are called.
+import unicode
+
+// A kana such as じ may be one character, or し and a voicing mark. File names and keyboards
+// differ.
+pub fn normalized(name: Str) -> Text { unicode.nfc(name) }
+
+// A recording's name is its file's, without the folder or the extension.
+pub fn from_path(path: Str) -> Text {
+  file_name = path.split('/').last() else path
+  if file_name.find_last('.') is some(dot) and dot > 0 { return normalized(file_name[..dot]) }
+  normalized(file_name)
+}
+
+expect from_path("stations/新宿.wav") == "新宿"
+expect from_path("times/9.30.WAV") == "9.30"
+expect from_path("take.2/desu") == "desu"
+expect from_path(".wav") == ".wav"
+expect from_path("し\u{3099}.wav") == "じ"

@@ -1,0 +1,30 @@
+// The tables that the commands print.
+import unicode
+import ./coder { Coding }
+import ./distortion { squared_error }
+
+// The row of a build's table for one recording.
+pub fn coding_row(name: Str, recording: [i16], coding: Coding) -> List<Text> {
+  signal = squared_error(recording.size, recording, [])
+  [
+    name,
+    "{recording.size}",
+    "{coding.fragment.sample_count() - recording.size}",
+    signal_to_noise(signal, coding.greedy_error.with_tail),
+    signal_to_noise(signal, coding.searched_error.with_tail),
+    coding.method.name,
+  ]
+}
+
+pub fn codings(rows: List<List<Text>>) -> Text {
+  heading: List<Text> = ["fragment", "samples", "tail", "greedy", "searched", "used"]
+  unicode.format_table([heading] + rows, [:left, :right, :right, :right, :right])
+}
+
+fn signal_to_noise(signal: i128, noise: i128) -> Text {
+  if noise == 0 { return "exact" }
+  "{(10.0 * (F64(signal) / F64(noise)).log10()).to_fixed(1)} dB"
+}
+
+expect signal_to_noise(2000, 10) == "23.0 dB"
+expect signal_to_noise(0, 0) == "exact"
