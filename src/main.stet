@@ -3,6 +3,7 @@ import cli
 import cores
 import io
 import system
+import ./announcement
 import ./bank { Bank }
 import ./coder
 import ./fragment { Fragment }
@@ -12,16 +13,24 @@ import ./wav
 
 // Codes station announcements as fragments that join without clicks.
 type Command =
-  | build(recordings: Recordings, Build)  // code WAV files into a phrase bank
+  | build(recordings: Recordings, Build)        // code WAV files into a phrase bank
+  | say(bank: cli.File, fragments: Names, Say)  // join fragments into an announcement
 
 type Recordings = List<cli.File> where it.size > 0
+type Names = List<Text> where it.size > 0
 
 data Build {
   out: cli.File,  // the bank to write
 }
 
+data Say {
+  out: cli.FileOrDash,  // the WAV file to write, or - for standard output
+  codes: Bool,          // write the joined codes in place of a WAV file
+}
+
 Command is cli.Cli
 Build is cli.Cli { out as "-o --out" }
+Say is cli.Cli { out as "-o --out" }
 
 // Why a command did nothing.
 data Refusal { message: Text }
@@ -80,9 +89,40 @@ fn build(files: Recordings, options: Build) {
   io.with_stdout(add => add(report.codings(rows)))
 }
 
+fn load_bank(file: cli.File) -> Bank {
+  bank.decode(io.read(file.path())) catch bank.Problem(problem) {
+    fail Refusal { message: "{file.text()}: {problem.message}" }
+  }
+}
+
+fn render(joined: Fragment, rate: wav.SampleRate) -> List<u8> {
+  if joined.sample_count() > wav.max_samples {
+    fail Refusal { message: "the announcement is too long for a WAV file" }
+  }
+
+  wav.encode(wav.Audio { rate, samples: joined.play() })
+}
+
+fn say(file: cli.File, wanted: Names, options: Say) {
+  // Nothing is written unless every fragment was found.
+  claim before io.save_or_print(_, _) { announcement.join returned _ }
+  claim never uses files except [files.read, io.save_or_print]
+  claim never uses Stdout except [io.save_or_print]
+
+  if options.out.file() is some(out) { refuse_to_overwrite(file, out) }
+  loaded = load_bank(file)
+  joined = announcement.join(loaded, wanted.map(name => names.normalized(name))) catch missing {
+    fail Refusal { message: "missing from {file.text()}: {missing.names.join(", ")}" }
+  }
+
+  output = if options.codes { joined.bytes } else { render(joined, loaded.rate) }
+  io.save_or_print(options.out.path(), add => add(output))
+}
+
 fn run(command: Command) {
   match command {
     :build(recordings, options) => build(recordings, options)
+    :say(file, wanted, options) => say(file, wanted, options)
   }
 }
 

@@ -1,6 +1,6 @@
 // These tests run the real main on a simulated machine.
 import server/scenarios {
-  CommandResult, check_all_or_nothing, read_file_bytes, run_command, write_file,
+  CommandResult, check_all_or_nothing, check_concurrent, read_file_bytes, run_command, write_file,
 }
 import ./voices { vowel }
 
@@ -68,4 +68,65 @@ test "whatever fails, the bank is the old one or the new one" with scenarios {
     write_file("bank", "old")
     check_all_or_nothing("build pause.wav -o bank")
   })
+}
+
+fn with_bank(scene: fn()) {
+  with_recordings(() => {
+    expect run_command("build 新宿.wav です.wav pause.wav -o bank").exit_code == 0
+    scene()
+  })
+}
+
+fn said(words: Str) -> List<i16> {
+  expect run_command("say bank {words} -o out.wav") == CommandResult {}
+  audio = wav.decode(contents("out.wav"))
+  expect audio.rate == 8000
+  audio.samples
+}
+
+test "an announcement is its fragments, each as it sounds alone" with scenarios {
+  with_bank(() => {
+    expect said("です") == coder.encode(vowel(75, 500.0)).fragment.play()
+    expect said("新宿 pause 新宿 です")
+      == said("新宿") + said("pause") + said("新宿") + said("です")
+  })
+}
+
+test "--codes writes the bank's codes, joined" with scenarios {
+  with_bank(() => {
+    fragments = bank.decode(contents("bank")).fragments
+    expect run_command("say bank です 新宿 --codes -o out") == CommandResult {}
+    expect contents("out") == fragments["です"].bytes + fragments["新宿"].bytes
+    expect run_command("say bank pause --codes -o -").stdout.bytes == [0; 20]
+  })
+}
+
+test "a voicing mark may be typed apart from its kana" with scenarios {
+  with_bank(() => { expect said("て\u{3099}す") == said("です") })
+}
+
+test "an announcement with a missing fragment is refused whole" with scenarios {
+  with_bank(() => {
+    write_file("old.wav", "old")
+    for out in ["old.wav", "new.wav", "-"] {
+      expect run_command("say bank 新宿 渋谷 です 品川 -o {out}")
+        == refused("missing from bank: 渋谷, 品川")
+    }
+
+    expect contents("old.wav") == "old".bytes and read_file_bytes("new.wav") is none
+  })
+}
+
+test "say refuses a damaged bank, and won't write over a good one" with scenarios {
+  with_bank(() => {
+    write_file("cut", contents("bank")[..40])
+    expect run_command("say cut 新宿 -o -") == refused("cut: the bank is damaged or cut short")
+    expect run_command("say bank 新宿 -o bank")
+      == refused("bank: the output would overwrite this input")
+  })
+}
+
+test "a bank can be rebuilt while another run uses it" with scenarios {
+  other = each("say bank pause --codes -o -", "build 新宿.wav -o bank")
+  with_bank(() => check_concurrent("build です.wav -o bank", other))
 }

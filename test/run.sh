@@ -8,3 +8,15 @@ python3 "$(dirname "$0")/voice.py" recordings mamonaku shinjuku desu
 
 # Two bits stand for sixteen, so the bank is about an eighth of the recordings' size.
 [ "$(wc -c < line.bank)" -lt "$(($(cat recordings/*.wav | wc -c) / 8 + 100))" ]
+
+"$PROGRAM" say line.bank mamonaku shinjuku shinjuku desu -o arrival.wav
+for name in mamonaku shinjuku shinjuku desu; do
+  "$PROGRAM" say line.bank "$name" -o - | tail -c +45
+done > separately
+tail -c +45 arrival.wav | cmp - separately
+
+code=0
+"$PROGRAM" say line.bank mamonaku shibuya desu -o refused.wav 2> err || code=$?
+[ "$code" = 1 ]
+[ "$(cat err)" = "ekiphrase: missing from line.bank: shibuya" ]
+[ ! -e refused.wav ]
