@@ -15,6 +15,7 @@ import ./wav
 type Command =
   | build(recordings: Recordings, Build)        // code WAV files into a phrase bank
   | say(bank: cli.File, fragments: Names, Say)  // join fragments into an announcement
+  | list(bank: cli.File)                        // show a bank's fragments
 
 type Recordings = List<cli.File> where it.size > 0
 type Names = List<Text> where it.size > 0
@@ -119,10 +120,16 @@ fn say(file: cli.File, wanted: Names, options: Say) {
   io.save_or_print(options.out.path(), add => add(output))
 }
 
+fn list(file: cli.File) {
+  loaded = load_bank(file)
+  io.with_stdout(add => add(report.contents(loaded)))
+}
+
 fn run(command: Command) {
   match command {
     :build(recordings, options) => build(recordings, options)
     :say(file, wanted, options) => say(file, wanted, options)
+    :list(file) => list(file)
   }
 }
 

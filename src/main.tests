@@ -130,3 +130,20 @@ test "a bank can be rebuilt while another run uses it" with scenarios {
   other = each("say bank pause --codes -o -", "build 新宿.wav -o bank")
   with_bank(() => check_concurrent("build です.wav -o bank", other))
 }
+
+test "list shows each fragment's length" with scenarios {
+  with_bank(() => {
+    expect run_command("list bank") == CommandResult {
+      stdout: """
+        fragment  seconds  bytes
+        新宿        0.021     43
+        です        0.011     23
+        pause       0.010     20
+        3 fragments at 8000 Hz
+
+        """,
+    }
+
+    expect run_command("list pause.wav") == refused("pause.wav: it isn't a phrase bank")
+  })
+}

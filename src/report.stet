@@ -1,5 +1,6 @@
 // The tables that the commands print.
 import unicode
+import ./bank { Bank }
 import ./coder { Coding }
 import ./distortion { squared_error }
 
@@ -19,6 +20,17 @@ pub fn coding_row(name: Str, recording: [i16], coding: Coding) -> List<Text> {
 pub fn codings(rows: List<List<Text>>) -> Text {
   heading: List<Text> = ["fragment", "samples", "tail", "greedy", "searched", "used"]
   unicode.format_table([heading] + rows, [:left, :right, :right, :right, :right])
+}
+
+pub fn contents(bank: Bank) -> Text {
+  var rows: List<List<Text>> = [["fragment", "seconds", "bytes"]]
+  for name, fragment in bank.fragments {
+    seconds = F64(fragment.sample_count()) / F64(bank.rate)
+    rows.push([name, seconds.to_fixed(3), "{fragment.bytes.size}"])
+  }
+
+  summary = "{bank.fragments.size.with_noun("fragment", "fragments")} at {bank.rate} Hz\n"
+  unicode.format_table(rows, [:left, :right, :right]) + summary
 }
 
 fn signal_to_noise(signal: i128, noise: i128) -> Text {
