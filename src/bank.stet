@@ -8,6 +8,7 @@
 //   4 bytes  the CRC-32 of all that comes before
 import crc
 import cursor
+import parallel
 import ./fragment { Fragment }
 import ./wav { SampleRate }
 
@@ -17,6 +18,8 @@ const magic = "EKI1"
 const checksum_size = 4
 
 pub data Bank { rate: SampleRate, fragments: Map<Text, Fragment> }
+
+data Entry { name: Str, codes: [u8] }
 
 pub table Problem | message: Str {
   not_bank        | "it isn't a phrase bank"
@@ -46,13 +49,20 @@ pub fn decode(file: [u8]) -> Bank fails Problem {
 }
 
 fn read_contents(contents: [u8]) -> Bank {
-  var input = cursor.new(contents), fragments = Map<Text, Fragment>()
+  var input = cursor.new(contents), entries = List<Entry>()
   rate = SampleRate.of(input.le32()) else fail Problem.malformed
   while not input.is_at_end() {
     name = input.length_prefixed().utf8() else fail Problem.malformed
-    if fragments.has(name) { fail Problem.repeated_name }
-    fragments[name] = Fragment.from_bytes(input.length_prefixed()) else fail Problem.not_at_rest
+    entries.push(Entry { name, codes: input.length_prefixed() })
   }
 
+  // This runs the decoder over every code, which is most of the time that loading takes.
+  checked = parallel.map(entries, entry => {
+    fragment = Fragment.from_bytes(entry.codes) else fail Problem.not_at_rest
+    ("{entry.name}", fragment)
+  })
+
+  fragments = Map.of_pairs(checked)
+  if fragments.size < entries.size { fail Problem.repeated_name }
   Bank { rate, fragments }
 }
