@@ -25,7 +25,7 @@ data Build {
 }
 
 data Say {
-  out: cli.FileOrDash,  // the WAV file to write, or - for standard output
+  out: cli.FileOrDash,  // the WAV file to write
   codes: Bool,          // write the joined codes in place of a WAV file
 }
 

@@ -20,3 +20,11 @@ code=0
 [ "$code" = 1 ]
 [ "$(cat err)" = "ekiphrase: missing from line.bank: shibuya" ]
 [ ! -e refused.wav ]
+
+# Names in Shift JIS aren't UTF-8, and still mustn't be taken for one another.
+cp recordings/shinjuku.wav "$(printf '\220V.wav')"
+"$PROGRAM" build "$(printf '\220V.wav')" -o legacy.bank > report
+"$PROGRAM" say legacy.bank "$(printf '\220V')" -o legacy.wav
+code=0
+"$PROGRAM" say legacy.bank "$(printf '\221V')" -o legacy.wav 2> err || code=$?
+[ "$code" = 1 ]

@@ -1,0 +1,94 @@
+#!/usr/bin/env python3
+"""Checks the built program against a player and a greedy coder that follow README.md."""
+
+import array
+import os
+import pathlib
+import random
+import subprocess
+import zlib
+
+import voice
+
+SMALL_MOVES = [
+    0, 1, 2, 3, 4, 6, 8, 11, 15, 20, 27, 36, 48, 65, 88, 119,
+    161, 217, 293, 396, 534, 721, 974, 1315, 1775, 2396, 3234, 4366, 5894, 7957, 10742, 14502,
+]
+REST = (0, 0)
+
+
+def advance(state, code):
+    level, step = state
+    move = 2 * SMALL_MOVES[step] + 2 if code & 2 else SMALL_MOVES[step]
+    level += -move if code & 1 else move
+    step += 2 if code & 2 else -1
+    return min(max(level, -32768), 32767), min(max(step, 0), 31)
+
+
+def play(packed):
+    state, levels = REST, []
+    for byte in packed:
+        for shift in (0, 2, 4, 6):
+            state = advance(state, byte >> shift & 3)
+            levels.append(state[0])
+    assert state == REST
+    return levels
+
+
+def play_greedily(recording):
+    state = REST
+    for sample in recording:
+        state = min((advance(state, code) for code in range(4)), key=lambda s: abs(s[0] - sample))
+        yield state[0]
+
+
+def squared_error(played, recording):
+    return sum((level - sample) ** 2 for level, sample in zip(played, recording))
+
+
+def read_bank(file):
+    assert file[:8] == b"EKI1" + voice.RATE.to_bytes(4, "little")
+    assert file[-4:] == zlib.crc32(file[:-4]).to_bytes(4, "little")
+    at, fields = 8, []
+    while at < len(file) - 4:
+        size = shift = 0
+        while shift == 0 or file[at - 1] >= 128:
+            size |= file[at] % 128 << shift
+            at, shift = at + 1, shift + 7
+        fields.append(file[at:at + size])
+        at += size
+    return {name.decode(): codes for name, codes in zip(fields[::2], fields[1::2])}
+
+
+def run(*arguments):
+    command = [os.environ["PROGRAM"], *arguments]
+    return subprocess.run(command, check=True, stdout=subprocess.PIPE).stdout
+
+
+noise = random.Random(1)
+recordings = {
+    "mamonaku": voice.speak("mamonaku"),
+    "cut-off": voice.speak("osaka")[1000:4000],
+    "noise": [noise.randint(-32768, 32767) for _ in range(5001)],
+    "shrill": [32767, -32768] * 5000,
+    "pinned": [-32768] * 999,
+    "click": [32767],
+    "empty": [],
+}
+for name, recording in recordings.items():
+    voice.save(f"{name}.wav", recording)
+run("build", *(f"{name}.wav" for name in recordings), "-o", "bank")
+
+fragments = read_bank(pathlib.Path("bank").read_bytes())
+assert list(fragments) == list(recordings)
+alone = {name: play(codes) for name, codes in fragments.items()}
+for name, recording in recordings.items():
+    assert 0 <= len(alone[name]) - len(recording) <= 54, name
+    greedy_error = squared_error(play_greedily(recording), recording)
+    assert squared_error(alone[name], recording) <= greedy_error, name
+
+# Every fragment comes after every other.
+names = [name for first in recordings for second in recordings for name in (first, second)]
+expected = [level for name in names for level in alone[name]]
+assert play(run("say", "bank", *names, "--codes", "-o", "-")) == expected
+assert list(array.array("h", run("say", "bank", *names, "-o", "-")[44:])) == expected
