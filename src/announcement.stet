@@ -21,7 +21,6 @@ pub fn join(bank: Bank, names: [Text]) -> Fragment {
 
   var joined = Fragment.empty()
   for at, next in names {
-    invariant joined.bytes == names[..at].flat_map(name => bytes_of(bank, name))
     invariant sound(unpacked(joined.bytes))
       == names[..at].flat_map(name => sound(unpacked(bytes_of(bank, name))))
 

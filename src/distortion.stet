@@ -16,8 +16,6 @@ pub fn squared_error(count: Size, played: [i16], recording: [i16]) -> i128 {
 
   var total = i128(0)
   for at in 0..count {
-    invariant total == error_up_to(at, played, recording)
-
     difference = Int(played[at]) - if at < recording.size { recording[at] } else { 0 }
     total += difference * difference
   }

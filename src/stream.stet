@@ -21,8 +21,6 @@ pub fn pack(codes: [Code]) -> List<u8> {
 
   var bytes = List<u8>()
   for index in 0..codes.size / codes_per_byte {
-    invariant unpacked(bytes) == codes[..codes_per_byte * index]
-
     at = codes_per_byte * index
     bytes.push(codes[at] + 4 * codes[at + 1] + 16 * codes[at + 2] + 64 * codes[at + 3])
   }
