@@ -6,7 +6,6 @@
 // each step is one lane of a vector.
 //
 // Nothing here has to be right for a bank to be. The coder measures what the search proposes.
-import arrays
 import ./decoder { Code, State, Step, code_for, move_size, next_step, rest, step_count }
 import ./tail
 
@@ -28,9 +27,7 @@ data Route { from: Step, is_large: Bool }
 // The first and the last route to each step. Only the top step has a third, which isn't searched.
 const routes: [[Route; step_count]; 2] = find_routes()
 
-const route_moves: [Row; 2] = arrays.map(routes, row => {
-  arrays.map(row, route => F32(move_size(route.from, route.is_large)))
-})
+const route_moves: [Row; 2] = [move_sizes(routes[0]), move_sizes(routes[1])]
 
 fn find_routes() -> [[Route; step_count]; 2] {
   all = List.filled_by(2 * step_count, at => Route { from: at / 2, is_large: at % 2 == 1 })
@@ -42,6 +39,12 @@ fn find_routes() -> [[Route; step_count]; 2] {
   }
 
   found
+}
+
+fn move_sizes(routes_in: [Route; step_count]) -> Row {
+  var sizes = [F32(0); step_count]
+  for step, route in routes_in { sizes[step] = F32(move_size(route.from, route.is_large)) }
+  sizes
 }
 
 // The ends of the surviving sequences, by side and step. An empty place has an infinite error.
@@ -163,6 +166,8 @@ fn Survivors.best(self, is_before_tail: Bool) -> (Side, Step) {
 }
 
 fn tail_error(start: State) -> F32 {
+  claim terminates
+
   var state = start, error = F32(0)
   while state != rest {
     decreases tail.codes_left(state)
