@@ -7,7 +7,14 @@
 ## Rules that always hold
 1. Every fragment begins and ends with the decoder at rest.
 2. A fragment sounds exactly the same whatever is played before it.
-3. The tail is short, and never swings wider than the voice left the decoder.
+3. The tail is short, and isn't a click itself: it's no louder than the level or the step that the voice ended on.
 4. The searched coding is used only when its error is no worse than the greedy one's.
 5. An announcement is just the fragments asked for, in order. If any is missing, nothing is written.
 6. A bank gives back what was put in it, and a damaged one is refused, not played.
+
+## Other rules
+- Names are compared in Unicode's form NFC, and case matters. Two recordings with the same name are refused.
+- `build` replaces the whole bank, and writes nothing if any recording is refused.
+- An output is refused if it's one of the command's inputs.
+- A refused announcement names every fragment that's missing.
+- An empty recording makes an empty fragment.
