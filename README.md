@@ -45,7 +45,7 @@ The bank's layout is at the top of src/bank.stet.
 
 ## What's proved
 - A decoder that starts any fragment at rest ends it at rest. For a fragment that's read from a bank, this is checked each time the bank is loaded.
-- A tail can be found after any voice, and adds at most 54 samples (3.4 ms at 16 kHz). It goes no further from silence than the voice's last level, the smallest move the decoder could make there, or 2, whichever is largest.
+- A tail can be found after any voice, and adds at most 54 samples (3.4 ms at 16 kHz). It goes no further from silence than the voice's last level or the smallest move the decoder could make there, whichever is larger. Both hold for the coding that's chosen.
 - The chosen coding covers the whole recording, and its squared error is no more than the greedy coding's, with the tail and without. The greedy coder always takes a code that lands nearest the sample.
 - Fragments are joined exactly when all of them are in the bank. The result is their codes in order, and it plays the same samples as they do one by one. Otherwise `say` writes nothing to its output.
 

@@ -1,7 +1,7 @@
 // Codes a recording both ways, measures what each would play, and chooses between them.
 import ./decoder { Code, sound }
 import ./distortion { error_up_to, squared_error }
-import ./fragment { Fragment }
+import ./fragment { Fragment, has_short_quiet_tail }
 import ./greedy
 import ./search
 import ./stream { unpacked }
@@ -15,9 +15,7 @@ pub data Coding { fragment: Fragment, method: Method, searched_error: Error, gre
 
 pub fn encode(recording: [i16]) -> Coding {
   claim is_no_worse(result.fragment, Fragment.with_tail(greedy.encode(recording)), recording)
-
-  // None of the voice is cut off, and little is added.
-  claim recording.size <= unpacked(result.fragment.bytes).size <= recording.size + 54
+  claim has_short_quiet_tail(unpacked(result.fragment.bytes), recording.size)
 
   choose(
     searched: Fragment.with_tail(search.encode(recording)),

@@ -10,6 +10,14 @@ pub type Fragment { pub readonly bytes: List<u8> }
   // A decoder that starts a fragment at rest ends it at rest.
   claim state_after(unpacked(@bytes)) == rest
 
+// The codes cover a voice of this many samples. What follows it is short, and is no louder than the
+// level or the step that the voice ended on.
+pub spec fn has_short_quiet_tail(codes: [Code], voice_size: Int) -> Bool {
+  0 <= voice_size <= codes.size <= voice_size + 54 and every at in voice_size..codes.size {
+    Int(sound(codes)[at]).abs() <= tail.level_limit(state_after(codes[..voice_size]))
+  }
+}
+
 // Returns none if the codes don't end at rest.
 pub fn Fragment.from_bytes(bytes: [u8]) -> Fragment? {
   claim (result is not none) == (state_after(unpacked(bytes)) == rest)
@@ -22,10 +30,7 @@ pub fn Fragment.from_bytes(bytes: [u8]) -> Fragment? {
 pub fn Fragment.with_tail(voice: [Code]) -> Fragment {
   claim terminates
   claim voice.is_prefix_of(unpacked(result.bytes))
-  claim unpacked(result.bytes).size <= voice.size + 54
-  claim every level in sound(unpacked(result.bytes))[voice.size..] {
-    Int(level).abs() <= tail.swing(state_after(voice))
-  }
+  claim has_short_quiet_tail(unpacked(result.bytes), voice.size)
 
   var state = rest
   for at, code in voice {

@@ -46,7 +46,15 @@ pub spec fn codes_left(state: State) -> Int {
 }
 
 // How far from 0 a tail may go: to the level it starts at, or by the smallest move that the decoder
-// can make there. The last few codes may need 2, out of 32,768.
+// can make there.
+pub spec fn level_limit(state: State) -> Int {
+  max(Int(state.level).abs(), move_size(state.step, is_large: false))
+}
+
+// A limit on the level from here to rest, which no code of the tail raises. It's `level_limit`,
+// except that the move of 2 from -1 to 1, or back, goes no further from 0.
 pub spec fn swing(state: State) -> Int {
-  max(max(Int(state.level).abs(), move_size(state.step, is_large: false)), 2)
+  claim Int(state.level).abs() <= result <= level_limit(state)
+
+  if Int(state.level).abs() == 1 and state.step <= 2 { 1 } else { level_limit(state) }
 }

@@ -25,14 +25,18 @@ def advance(state, code):
     return min(max(level, -32768), 32767), min(max(step, 0), 31)
 
 
-def play(packed):
-    state, levels = REST, []
+def states(packed):
+    """The decoder's state before the first code, and after each."""
+    visited = [REST]
     for byte in packed:
         for shift in (0, 2, 4, 6):
-            state = advance(state, byte >> shift & 3)
-            levels.append(state[0])
-    assert state == REST
-    return levels
+            visited.append(advance(visited[-1], byte >> shift & 3))
+    assert visited[-1] == REST
+    return visited
+
+
+def play(packed):
+    return [level for level, _ in states(packed)[1:]]
 
 
 def play_greedily(recording):
@@ -75,17 +79,27 @@ recordings = {
     "click": [32767],
     "empty": [],
 }
-for name, recording in recordings.items():
+# These stop all through a word, so their tails start from many levels and steps.
+word = voice.speak("chiba")
+cuts = {f"cut-{end}": word[end - 200:end] for end in range(200, len(word), 29)}
+everything = recordings | cuts
+for name, recording in everything.items():
     voice.save(f"{name}.wav", recording)
-run("build", *(f"{name}.wav" for name in recordings), "-o", "bank")
+run("build", *(f"{name}.wav" for name in everything), "-o", "bank")
 
 fragments = read_bank(pathlib.Path("bank").read_bytes())
-assert list(fragments) == list(recordings)
+assert list(fragments) == list(everything)
 alone = {name: play(codes) for name, codes in fragments.items()}
-for name, recording in recordings.items():
+for name, recording in everything.items():
     assert 0 <= len(alone[name]) - len(recording) <= 54, name
+    last_level, last_step = states(fragments[name])[len(recording)]
+    limit = max(abs(last_level), SMALL_MOVES[last_step])
+    assert all(abs(level) <= limit for level in alone[name][len(recording):]), name
     greedy_error = squared_error(play_greedily(recording), recording)
     assert squared_error(alone[name], recording) <= greedy_error, name
+
+# A word that has faded out isn't followed by anything that could be heard.
+assert max(map(abs, alone["mamonaku"][len(recordings["mamonaku"]):]), default=0) < 100
 
 # Every fragment comes after every other.
 names = [name for first in recordings for second in recordings for name in (first, second)]
