@@ -1,7 +1,13 @@
-import ./voices { vowel }
+import ./voices { vowel, word }
 
 test "the search at least halves the greedy error on a voice" {
   coding = encode(vowel(1000, each(300.0, 5000.0, 32000.0)))
+  expect coding.method == :searched
+  expect 2 * coding.searched_error.with_tail <= coding.greedy_error.with_tail
+}
+
+test "the search at least halves the greedy error on a word that spans several windows" {
+  coding = encode(word(13000, seed: each(0..3)))
   expect coding.method == :searched
   expect 2 * coding.searched_error.with_tail <= coding.greedy_error.with_tail
 }

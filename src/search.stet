@@ -9,11 +9,16 @@
 import ./decoder { Code, State, Step, code_for, move_size, next_step, rest, step_count }
 import ./tail
 
-// The search settles this many codes at a time, so that its memory stays in the cache.
-const window_size = 4096
+// Tests choose smaller windows, to put many seams in a short recording.
+pub data Windows {
+  // The search settles this many codes at a time, so that its memory stays in the cache.
+  size: Size = 4096,
 
-// How far past a window it looks first. The survivors seldom disagree about anything that old.
-const lookahead = 128
+  // How far past a window it looks first. The survivors seldom disagree about anything that old.
+  lookahead: Size = 128,
+} where size > 0
+
+fn Windows.reach(self) -> Int { @size + @lookahead }
 
 // A number for each step. An F32 holds any level exactly, and errors closely enough to rank them.
 type Row = [F32; step_count]
@@ -54,17 +59,17 @@ data Survivors { levels: [Row; 2], errors: [Row; 2] }
 // down.
 type Choices = [[u8; step_count]; 2]
 
-pub fn encode(recording: [i16]) -> List<Code> {
+pub fn encode(recording: [i16], windows: Windows = Windows {}) -> List<Code> {
   claim result.size == recording.size
 
   var codes = List.filled(recording.size, Code(0)), state = rest
-  var history = List.filled(min(recording.size, window_size + lookahead), [[u8(0); step_count]; 2])
-  for start in 0..recording.size by window_size {
-    end = min(start + window_size + lookahead, recording.size)
+  var history = List.filled(min(recording.size, windows.reach()), [[u8(0); step_count]; 2])
+  for start in 0..recording.size by windows.size {
+    end = min(start + windows.reach(), recording.size)
     survivors = explore(state, recording[start..end], edit history[..end - start])
     (side, step) = survivors.best(is_before_tail: end == recording.size)
     trace_back(history[..end - start], side, step, edit codes[start..end])
-    for code in codes[start..min(start + window_size, end)] { state = state.next(code) }
+    for code in codes[start..min(start + windows.size, end)] { state = state.next(code) }
   }
 
   codes

@@ -1,41 +1,71 @@
-import ./voices { vowel }
+import ./voices { vowel, word }
 
-data Attempt { state: State = rest, error: Int = 0, codes: List<Code> = [] }
+// A sequence of codes, which is kept as its last code and the place of the attempt that it extends.
+data Attempt { state: State, error: Int = 0, code: Code = 0, parent: Int = 0 }
 
-fn Attempt.extended(self, code: Code, sample: i16) -> Attempt {
+fn Attempt.extended(self, code: Code, sample: i16, parent: Int = 0) -> Attempt {
   state = @state.next(code)
-  Attempt { state, error: @error + (Int(state.level) - sample).pow(2), codes: @codes + [code] }
+  Attempt { state, error: @error + (Int(state.level) - sample).pow(2), code, parent }
 }
 
 fn Attempt.error_with_tail(self) -> Int {
   if @state == rest { @error } else { @extended(tail.next_code(@state), 0).error_with_tail() }
 }
 
-// The same search in exact numbers, on the real decoder, with no windows or vectors.
-fn plain_encode(recording: [i16]) -> List<Code> {
-  var alive: List<Attempt> = [Attempt {}]
-  for sample in recording {
-    var best = Map<(Int, Bool), Attempt>()
-    for attempt in alive {
-      for code in 0..4 {
-        if attempt.state.step == 30 and code >= 2 { continue }  // The route that isn't searched.
-        next = attempt.extended(Code(code), sample)
-        place = (Int(next.state.step), next.state.level > sample)
-        if not (best.get(place) is some(rival) and rival.error <= next.error) { best[place] = next }
-      }
+fn plain_advance(alive: [Attempt], sample: i16) -> List<Attempt> {
+  var best = Map<(Int, Bool), Attempt>()
+  for parent, attempt in alive {
+    for code in 0..4 {
+      if attempt.state.step == 30 and code >= 2 { continue }  // The route that isn't searched.
+      next = attempt.extended(Code(code), sample, parent)
+      place = (Int(next.state.step), next.state.level > sample)
+      if not (best.get(place) is some(rival) and rival.error <= next.error) { best[place] = next }
     }
-
-    alive = best.values().sorted_by(attempt => (attempt.state.step, attempt.state.level))
   }
 
-  last = recording.last() else 0
-  winner = alive.min_by(attempt => (attempt.error_with_tail(), attempt.state.level > last))
-  (winner else panic("nothing survived")).codes
+  best.values().sorted_by(attempt => (attempt.state.step, attempt.state.level))
 }
 
-fn squared_errors(recording: [i16]) -> List<Int> {
+// The same search in exact numbers, on the real decoder, with no windows or vectors.
+fn plain_encode(samples: [i16], start: State = rest, is_before_tail: Bool = true) -> List<Code> {
+  var alive: List<List<Attempt>> = [[Attempt { state: start }]]
+  for at, sample in samples { alive.push(plain_advance(alive[at], sample)) }
+
+  last = samples.last() else 0
+  winner = alive[samples.size].min_by(attempt => {
+    (
+      if is_before_tail { attempt.error_with_tail() } else { attempt.error },
+      attempt.state.level > last,
+    )
+  })
+
+  var attempt = winner else panic("nothing survived"), codes = List<Code>()
+  for at in reverse 0..samples.size {
+    codes.push(attempt.code)
+    attempt = alive[at][attempt.parent]
+  }
+
+  codes.reversed()
+}
+
+// Searches from the end of the codes so far, keeps a window of the answer, and searches again.
+fn plain_encode_in_windows(recording: [i16], windows: Windows) -> List<Code> {
+  var codes = List<Code>(), state = rest
+  while codes.size < recording.size {
+    left = recording[codes.size..]
+    seen = left.first_items(windows.size + windows.lookahead)
+    for code in plain_encode(seen, state, seen.size == left.size).first_items(windows.size) {
+      codes.push(code)
+      state = state.next(code)
+    }
+  }
+
+  codes
+}
+
+fn squared_errors(codes: [Code], recording: [i16]) -> List<Int> {
   var state = rest, errors = List<Int>()
-  for at, code in encode(recording) {
+  for at, code in codes {
     state = state.next(code)
     errors.push((Int(state.level) - recording[at]).pow(2))
   }
@@ -74,19 +104,50 @@ test "the step is raised ahead of a sudden sound" {
   expect codes[32..40].all(code => code >= 2)
 }
 
-test "the seams between windows cost nothing" {
+test "matches the plain search across many seams" (samples: List<i8>, size: u8, lookahead: u8) {
+  recording = samples.map(sample => i16(sample))
+  windows = Windows { size: 1 + size % 12, lookahead: lookahead % 12 }
+  expect encode(recording, windows) == plain_encode_in_windows(recording, windows)
+}
+
+test "matches the plain search on a word that spans several windows" {
+  recording = word(13000, seed: each(0..3))
+  expect encode(recording) == plain_encode_in_windows(recording, Windows {})
+}
+
+// A seam drops all the survivors but one, so what follows may come out a little worse or better.
+// On 200 such words, that was by 2.5% at most.
+test "the seams in a word add no more than 3% to its error" {
+  recording = word(13000, seed: each(0..12))
+  with_seams = squared_errors(encode(recording), recording).sum()
+  without = squared_errors(encode(recording, Windows { size: recording.size }), recording).sum()
+  expect 100 * with_seams <= 103 * without
+}
+
+test "a sudden sound near a seam is coded as it would be anywhere else" {
+  sound = List.filled(60, i16(0)) + vowel(140, 32000.0)
+  expected = plain_encode(sound)
+  for distance in -40..=40 by 4 {
+    silence = List.filled(Windows {}.size - 60 + distance, i16(0))
+    expect encode(silence + sound)[silence.size..] == expected
+  }
+}
+
+test "the seams between windows cost nothing on a steady vowel" {
   // The vowel repeats, so a period with a seam in it should be no worse than those without.
-  periods = squared_errors(vowel(70 * 130, 9000.0)).chunks(70).map(period => period.sum())
+  recording = vowel(70 * 130, 9000.0)
+  periods = squared_errors(encode(recording), recording).chunks(70).map(period => period.sum())
   expect periods[10..125].max() == periods[10..50].max()
 }
 
 test "every size near the end of a window is coded to its last sample" {
-  size = window_size + each(0, lookahead) + each(-1, 0, 1)
+  size = each(Windows {}.size, Windows {}.reach()) + each(-1, 0, 1)
   recording = List.filled(size - 2, i16(0)) + [-20, -40]
   expect encode(recording).last_items(20) == plain_encode(recording.last_items(20))
 }
 
 test "silence after a loud sound is exact" {
-  errors = squared_errors(vowel(2000, 32000.0) + List.filled(300, i16(0)))
+  recording = vowel(2000, 32000.0) + List.filled(300, i16(0))
+  errors = squared_errors(encode(recording), recording)
   expect errors[2100..].all(error => error == 0)
 }
