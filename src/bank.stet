@@ -8,6 +8,7 @@
 //   4 bytes  the CRC-32 of all that comes before
 import crc
 import cursor
+import leb128
 import parallel
 import ./fragment { Fragment }
 import ./wav { SampleRate }
@@ -29,7 +30,38 @@ pub table Problem | message: Str {
   not_at_rest     | "one of the bank's fragments doesn't end at rest"
 }
 
+// A bank gives back what was put in it, in the same order.
+pub proof fn reads_back(bank: Bank) { claim is_same(decode(encode(bank)), bank) }
+
+pub spec fn is_same(first: Bank, second: Bank) -> Bool {
+  first == second and first.fragments.entry_list() == second.fragments.entry_list()
+}
+
+// The file that holds a bank.
+pub spec fn file_bytes(bank: Bank) -> [u8] {
+  start = "EKI1".bytes + contents_bytes(bank)
+  start + le32_bytes(crc.crc32_of(0, start))
+}
+
+spec fn contents_bytes(bank: Bank) -> [u8] {
+  le32_bytes(u32(bank.rate)) + entries_bytes(bank.fragments.entry_list())
+}
+
+spec fn entries_bytes(entries: [MapEntry<Text, Fragment>]) -> [u8] { entries.flat_map(entry_bytes) }
+
+spec fn entry_bytes(entry: MapEntry<Text, Fragment>) -> [u8] {
+  field_bytes(entry.key.bytes) + field_bytes(entry.value.bytes)
+}
+
+spec fn field_bytes(field: [u8]) -> [u8] { leb128.encoding(field.size) + field }
+
+spec fn le32_bytes(n: u32) -> [u8] {
+  [u8.wrap(n), u8.wrap(n >> 8), u8.wrap(n >> 16), u8.wrap(n >> 24)]
+}
+
 pub fn encode(bank: Bank) -> List<u8> {
+  claim result == file_bytes(bank)
+
   var file = copy magic.bytes
   file.put_le32(u32(bank.rate))
   for name, fragment in bank.fragments {
@@ -42,6 +74,16 @@ pub fn encode(bank: Bank) -> List<u8> {
 }
 
 pub fn decode(file: [u8]) -> Bank fails Problem {
+  claim terminates
+  claim every bank: Bank {
+    if file == file_bytes(bank) { succeeds and is_same(result, bank) }
+  }
+
+  // A file is refused unless it ends with the checksum of the rest.
+  claim if succeeds {
+    file.size >= 8 and file.le32(file.size - 4) == crc.crc32_of(0, file[..file.size - 4])
+  }
+
   if not file.starts_with(magic) { fail :not_bank }
   end = file.size - checksum_size
   if end < magic.size or file.le32(end) != crc.crc32(0, file[..end]) { fail :bad_checksum }
@@ -49,20 +91,74 @@ pub fn decode(file: [u8]) -> Bank fails Problem {
 }
 
 fn read_contents(contents: [u8]) -> Bank {
-  var input = cursor.new(contents), entries = List<Entry>()
+  claim every bank: Bank {
+    if contents == contents_bytes(bank) { succeeds and is_same(result, bank) }
+  }
+
+  var input = cursor.new(contents)
   rate = SampleRate.of(input.le32()) else fail Problem.malformed
+  Bank { rate, fragments: check_entries(read_entries(input.rest)) }
+}
+
+spec fn is_read_from(entry: Entry, saved: MapEntry<Text, Fragment>) -> Bool {
+  entry.name == saved.key and entry.codes == saved.value.bytes
+}
+
+spec fn are_read_from(entries: [Entry], saved: [MapEntry<Text, Fragment>]) -> Bool {
+  entries.size == saved.size and every at, entry in entries { is_read_from(entry, saved[at]) }
+}
+
+fn read_entries(bytes: [u8]) -> List<Entry> {
+  claim every saved: List<MapEntry<Text, Fragment>> {
+    if bytes == entries_bytes(saved) { succeeds and are_read_from(result, saved) }
+  }
+
+  var input = cursor.new(bytes), entries = List<Entry>()
   while not input.is_at_end() {
-    name = input.length_prefixed().utf8() else fail Problem.malformed
-    entries.push(Entry { name, codes: input.length_prefixed() })
+    invariant every saved: List<MapEntry<Text, Fragment>> {
+      if bytes == entries_bytes(saved) {
+        entries.size <= saved.size
+          and are_read_from(entries, saved[..entries.size])
+          and input.rest == entries_bytes(saved[entries.size..])
+      }
+    }
+
+    entries.push(read_entry(edit input))
+  }
+
+  entries
+}
+
+fn read_entry(edit input: cursor.Cursor) -> Entry {
+  claim every saved: MapEntry<Text, Fragment> {
+    if (old input.rest).starts_with(entry_bytes(saved)) {
+      succeeds and is_read_from(result, saved) and old input.rest == entry_bytes(saved) + input.rest
+    }
+  }
+
+  name = input.length_prefixed().utf8() else fail Problem.malformed
+  Entry { name, codes: input.length_prefixed() }
+}
+
+fn check_entries(entries: [Entry]) -> Map<Text, Fragment> {
+  claim every saved: Map<Text, Fragment> {
+    if are_read_from(entries, saved.entry_list()) {
+      succeeds and result == saved and result.entry_list() == saved.entry_list()
+    }
   }
 
   // This runs the decoder over every code, which is most of the time that loading takes.
   checked = parallel.map(entries, entry => {
-    fragment = Fragment.from_bytes(entry.codes) else fail Problem.not_at_rest
-    ("{entry.name}", fragment)
+    Fragment.from_bytes(entry.codes) else fail Problem.not_at_rest
   })
 
-  fragments = Map.of_pairs(checked)
-  if fragments.size < entries.size { fail Problem.repeated_name }
-  Bank { rate, fragments }
+  var fragments = Map<Text, Fragment>()
+  for at, fragment in take checked {
+    invariant are_read_from(entries[..at], fragments.entry_list())
+
+    if fragments.has(entries[at].name) { fail Problem.repeated_name }
+    fragments[entries[at].name] = fragment
+  }
+
+  fragments
 }
