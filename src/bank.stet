@@ -33,6 +33,21 @@ pub table Problem | message: Str {
 // A bank gives back what was put in it, in the same order.
 pub proof fn reads_back(bank: Bank) { claim is_same(decode(encode(bank)), bank) }
 
+// A bank that's damaged in any one byte is refused.
+pub proof fn refuses_changed_byte(good: [u8], damaged: [u8], at: Size, byte: u8) {
+  require at < good.size, byte != good[at], damaged == good.with_item_at(at, byte)
+
+  claim if decode(good) succeeds { decode(damaged) fails }
+
+  end = good.size - checksum_size
+  if at < end {
+    crc.crc32_shows_change(0, good[..end], at, byte)
+    prove damaged[..end] == good[..end].with_item_at(at, byte)
+  } else if end >= 0 {
+    prove damaged[..end] == good[..end]
+  }
+}
+
 pub spec fn is_same(first: Bank, second: Bank) -> Bool {
   first == second and first.fragments.entry_list() == second.fragments.entry_list()
 }
