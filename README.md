@@ -48,9 +48,10 @@ The bank's layout is at the top of src/bank.stet.
 - A tail can be found after any voice, and adds at most 54 samples (3.4 ms at 16 kHz). It goes no further from silence than the voice's last level or the smallest move the decoder could make there, whichever is larger. Both hold for the coding that's chosen.
 - The chosen coding covers the whole recording, and its squared error is no more than the greedy coding's, with the tail and without. The greedy coder always takes a code that lands nearest the sample.
 - A bank's file gives back the rate, the names and the codes that were put in it, in order. A file is refused unless it ends with the CRC-32 of the rest, so a bank with any one byte changed is refused.
+- A WAV file that's written has a correct header and the samples it was given, and reads back the same.
 - Fragments are joined exactly when all of them are in the bank. The result is their codes in order, and it plays the same samples as they do one by one. Otherwise `say` writes nothing to its output.
 
 ## What's only tested
 - That the decoder is the one described above, and that files and reports hold what the coder and the decoder made. test/player.py checks banks and announcements with a player of its own.
 - That the search finds good codes. It's compared with a plain version and with the greedy coder, on synthetic voices only. It doesn't promise the best coding there is.
-- That WAV files read back as they were written, that a damaged bank or a truncated recording is refused, and that a crash leaves the old bank or the new one.
+- That a damaged bank or a truncated recording is refused, and that a crash leaves the old bank or the new one.

@@ -23,7 +23,41 @@ const extensible_tag = 0xFFFE
 // The most that the format's 32-bit sizes allow.
 pub const max_samples = ((1 << 32) - 1 - (header_size - 8)) / 2
 
+// A WAV file holds the rate and the samples that were put in it.
+pub proof fn reads_back(audio: Audio) {
+  require audio.samples.size <= max_samples
+
+  claim decode(encode(audio)) == audio
+}
+
+// The file has the plain 44-byte header, and then the samples.
+pub spec fn holds(file: [u8], rate: Int, samples: [i16]) -> Bool {
+  file.size == 44 + 2 * samples.size
+    and file[..4] == "RIFF".bytes
+    and file.load_le32(4) == file.size - 8
+    and file[8..12] == "WAVE".bytes
+    and are_chunks_of(file[12..], rate, samples)
+}
+
+spec fn are_chunks_of(chunks: [u8], rate: Int, samples: [i16]) -> Bool {
+  chunks.size == 32 + 2 * samples.size
+    and chunks[..4] == "fmt ".bytes
+    and chunks.load_le32(4) == 16
+    and chunks[8..12] == [1, 0, 1, 0]
+    and chunks.load_le32(12) == rate
+    and chunks.load_le32(16) == 2 * rate
+    and chunks[20..24] == [2, 0, 16, 0]
+    and chunks[24..28] == "data".bytes
+    and chunks.load_le32(28) == 2 * samples.size
+    and every at, sample in samples { i16.wrap(chunks.load_le16(32 + 2 * at)) == sample }
+}
+
 pub fn decode(file: [u8]) -> Audio fails Problem {
+  claim terminates
+  claim every audio: Audio {
+    if holds(file, audio.rate, audio.samples) { succeeds and result == audio }
+  }
+
   if not (file.size >= 12 and file.starts_with("RIFF") and file[8..].starts_with("WAVE")) {
     fail :not_wav
   }
@@ -32,8 +66,18 @@ pub fn decode(file: [u8]) -> Audio fails Problem {
 }
 
 fn read_chunks(chunks: [u8]) -> Audio {
+  claim every audio: Audio {
+    if are_chunks_of(chunks, audio.rate, audio.samples) { succeeds and result == audio }
+  }
+
   var input = cursor.new(chunks), rate: SampleRate? = none
   loop {
+    invariant every audio: Audio {
+      if are_chunks_of(chunks, audio.rate, audio.samples) {
+        input.rest == chunks or (input.rest == chunks[24..] and rate == audio.rate)
+      }
+    }
+
     id = input.bytes(4)
     size = input.le32()
     body = input.bytes(size)
@@ -63,6 +107,8 @@ fn read_format(body: [u8]) -> SampleRate fails Problem {
 pub fn encode(audio: Audio) -> List<u8> {
   require audio.samples.size <= max_samples
 
+  claim holds(result, audio.rate, audio.samples)
+
   data_size = u32(2 * audio.samples.size)
   var file = List<u8>()
   file.extend("RIFF")
@@ -77,6 +123,15 @@ pub fn encode(audio: Audio) -> List<u8> {
   file.put_le16(16)                   // Bits in a sample
   file.extend("data")
   file.put_le32(data_size)
-  for sample in audio.samples { file.put_le16(u16.wrap(sample)) }
+  spec header = file
+  for done, sample in audio.samples {
+    invariant file.size == header_size + 2 * done and file[..header_size] == header
+    invariant every at in 0..done {
+      i16.wrap(file.load_le16(header_size + 2 * at)) == audio.samples[at]
+    }
+
+    file.put_le16(u16.wrap(sample))
+  }
+
   file
 }
