@@ -49,7 +49,8 @@ The bank's layout is at the top of src/bank.stet.
 - The chosen coding covers the whole recording, and its squared error is no more than the greedy coding's, with the tail and without. The greedy coder always takes a code that lands nearest the sample.
 - A bank's file gives back the rate, the names and the codes that were put in it, in order. A file is refused unless it ends with the CRC-32 of the rest, so a bank with any one byte changed is refused.
 - A WAV file that's written has a correct header and the samples it was given, and reads back the same.
-- Fragments are joined exactly when all of them are in the bank. The result is their codes in order, and it plays the same samples as they do one by one. Otherwise `say` writes nothing to its output.
+- Fragments are joined exactly when all of them are in the bank. The result is their codes in order, and it plays the same samples as they do one by one.
+- `say` writes once at most, and only the announcement that was asked for, from the bank that it read: the named fragments' codes, or a WAV file of their sounds at the bank's rate. It writes nothing if one is missing or the bank is refused.
 
 ## What's only tested
 - That the decoder is the one described above, and that files and reports hold what the coder and the decoder made. test/player.py checks banks and announcements with a player of its own.

@@ -8,26 +8,35 @@ import ./stream { unpacked }
 pub data Missing { names: List<Text> }
 
 pub fn join(bank: Bank, names: [Text]) -> Fragment {
-  claim succeeds == every name in names { bank.fragments.has(name) }
-  claim if succeeds { result.bytes == names.flat_map(name => bytes_of(bank, name)) }
-
-  // Each fragment sounds as it does by itself.
-  claim if succeeds {
-    sound(unpacked(result.bytes)) == names.flat_map(name => sound(unpacked(bytes_of(bank, name))))
-  }
+  claim succeeds == has_all(bank, names)
+  claim if succeeds { result.bytes == codes_of(bank, names) }
+  claim if succeeds { sound(unpacked(result.bytes)) == sound_of(bank, names) }
 
   missing = names.filter(name => not bank.fragments.has(name))
   if not missing.is_empty() { fail Missing { names: Set.of(missing).keys() } }
 
   var joined = Fragment.empty()
   for at, next in names {
-    invariant sound(unpacked(joined.bytes))
-      == names[..at].flat_map(name => sound(unpacked(bytes_of(bank, name))))
+    invariant sound(unpacked(joined.bytes)) == sound_of(bank, names[..at])
 
     joined.append(bank.fragments[next])
   }
 
   joined
+}
+
+pub spec fn has_all(bank: Bank, names: [Text]) -> Bool {
+  every name in names { bank.fragments.has(name) }
+}
+
+// The named fragments' codes, in order.
+pub spec fn codes_of(bank: Bank, names: [Text]) -> [u8] {
+  names.flat_map(name => bytes_of(bank, name))
+}
+
+// The named fragments in order, each as it sounds by itself.
+pub spec fn sound_of(bank: Bank, names: [Text]) -> [i16] {
+  names.flat_map(name => sound(unpacked(bytes_of(bank, name))))
 }
 
 spec fn bytes_of(bank: Bank, name: Text) -> [u8] {

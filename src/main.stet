@@ -104,20 +104,69 @@ fn render(joined: Fragment, rate: wav.SampleRate) -> List<u8> {
   wav.encode(wav.Audio { rate, samples: joined.play() })
 }
 
-fn say(file: cli.File, wanted: Names, options: Say) {
-  // Nothing is written unless every fragment was found.
-  claim before io.save_or_print(_, _) { announcement.join returned _ }
-  claim never uses files except [files.read, io.save_or_print]
+fn write_output(out: cli.FileOrDash, output: [u8]) {
+  claim before io.save_or_print(path, _) { path == out.path() }
+  claim if succeeds { io.save_or_print returned _ }
+  claim if succeeds and out.path() is none { io.printed() == output }
+  claim never uses files except [io.save_or_print]
   claim never uses Stdout except [io.save_or_print]
+
+  io.save_or_print(out.path(), add => add(output))
+}
+
+// Every fragment is in the bank, and the output is their codes or a WAV file of their sounds.
+spec fn is_announcement(output: [u8], from: Bank, wanted: [Text], as_codes: Bool) -> Bool {
+  announcement.has_all(from, wanted)
+    and if as_codes {
+      output == announcement.codes_of(from, wanted)
+    } else {
+      wav.holds(output, from.rate, announcement.sound_of(from, wanted))
+    }
+}
+
+fn say(file: cli.File, wanted: Names, options: Say) {
+  spec asked = names.all_normalized(wanted)
+
+  // All that's ever written is the announcement that was asked for, from the bank in `file`.
+  claim before write_output(out, output) {
+    out == options.out and any io.read(path, _) returned saved {
+      path == file.path()
+        and bank.decode(saved) returns loaded
+        and is_announcement(output, loaded, asked, options.codes)
+    }
+  }
+
+  // If `build` saved that file, it's made of the very fragments that were saved.
+  claim before write_output(_, output) {
+    every io.read(_, _) returned saved {
+      every built: Bank {
+        if saved == bank.file_bytes(built) { is_announcement(output, built, asked, options.codes) }
+      }
+    }
+  }
+
+  // An announcement that can be made isn't refused.
+  claim after io.read(_, _) returned saved {
+    if bank.decode(saved) returns loaded
+        and announcement.has_all(loaded, asked)
+        and (options.codes or announcement.sound_of(loaded, asked).size <= wav.max_samples) {
+      write_output called
+    }
+  }
+
+  claim write_output.calls.size <= 1
+  claim if succeeds { write_output returned _ }
+  claim never uses files except [files.read, write_output]
+  claim never uses Stdout except [write_output]
 
   if options.out.file() is some(out) { refuse_to_overwrite(file, out) }
   loaded = load_bank(file)
-  joined = announcement.join(loaded, wanted.map(name => names.normalized(name))) catch missing {
+  joined = announcement.join(loaded, names.all_normalized(wanted)) catch missing {
     fail Refusal { message: "missing from {file.text()}: {missing.names.join(", ")}" }
   }
 
   output = if options.codes { joined.bytes } else { render(joined, loaded.rate) }
-  io.save_or_print(options.out.path(), add => add(output))
+  write_output(options.out, output)
 }
 
 fn list(file: cli.File) {

@@ -5,6 +5,13 @@ import unicode
 // differ.
 pub fn normalized(name: Str) -> Text { unicode.nfc(name) }
 
+pub fn all_normalized(names: [Text]) -> List<Text> {
+  claim result.size == names.size
+  claim every at, name in names { result[at] == unicode.nfc(name) }
+
+  names.map(name => normalized(name))
+}
+
 // A recording's name is its file's, without the folder or the extension.
 pub fn from_path(path: Str) -> Text {
   file_name = path.split('/').last() else path
