@@ -47,6 +47,7 @@ The bank's layout is at the top of src/bank.stet.
 - A decoder that starts any fragment at rest ends it at rest. For a fragment that's read from a bank, this is checked each time the bank is loaded.
 - A tail can be found after any voice, and adds at most 54 samples (3.4 ms at 16 kHz). It goes no further from silence than the voice's last level or the smallest move the decoder could make there, whichever is larger. Both hold for the coding that's chosen.
 - The chosen coding covers the whole recording, and its squared error is no more than the greedy coding's, with the tail and without. The greedy coder always takes a code that lands nearest the sample.
+- The bank that `build` saves has each recording's chosen coding under that recording's name, at the recordings' rate, and nothing else. It saves nothing if any recording is refused.
 - A bank's file gives back the rate, the names and the codes that were put in it, in order. A file is refused unless it ends with the CRC-32 of the rest, so a bank with any one byte changed is refused.
 - A WAV file that's written has a correct header and the samples it was given, and reads back the same.
 - Fragments are joined exactly when all of them are in the bank. The result is their codes in order, and it plays the same samples as they do one by one.

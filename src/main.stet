@@ -44,7 +44,20 @@ fn refuse_to_overwrite(input: cli.File, out: cli.File) {
   }
 }
 
+// The file was read, and held a recording at this rate whose chosen coding is the fragment.
+spec fn was_coded(file: cli.File, rate: Int, fragment: Fragment) -> Bool {
+  any io.read(path, _) returned contents {
+    path == file.path()
+      and wav.decode(contents) returns audio
+      and audio.rate == rate
+      and coder.encode(audio.samples) returns _
+      and coder.encode(audio.samples).fragment == fragment
+  }
+}
+
 fn code_file(name: Str, file: cli.File) -> CodedFile {
+  claim if succeeds { was_coded(file, result.rate, result.fragment) }
+
   audio = wav.decode(io.read(file.path())) catch wav.Problem(problem) {
     fail Refusal { message: "{file.text()}: {problem.message}" }
   }
@@ -55,6 +68,12 @@ fn code_file(name: Str, file: cli.File) -> CodedFile {
 }
 
 fn name_files(files: [cli.File]) -> Map<Text, cli.File> {
+  claim if succeeds {
+    result.size == files.size and every at, entry in result.entry_list() {
+      entry.value == files[at] and entry.key == names.from_path(files[at].text())
+    }
+  }
+
   var named = Map<Text, cli.File>()
   for file in files {
     name = names.from_path(file.text())
@@ -68,14 +87,45 @@ fn name_files(files: [cli.File]) -> Map<Text, cli.File> {
   named
 }
 
+fn save_bank(out: cli.File, built: Bank) {
+  claim before io.save(path, saved, _) { path == out.path() and saved == bank.file_bytes(built) }
+  claim if succeeds { io.save returned _ }
+  claim never uses files except [io.save]
+
+  io.save(out.path(), bank.encode(built))
+}
+
 fn build(files: Recordings, options: Build) {
+  // The bank has each recording's chosen coding, under that recording's name, and nothing else.
+  claim before save_bank(out, built) {
+    out == options.out
+      and built.fragments.size == files.size
+      and every at, entry in built.fragments.entry_list() {
+        entry.key == names.from_path(files[at].text())
+          and was_coded(files[at], built.rate, entry.value)
+      }
+  }
+
+  claim save_bank.calls.size <= 1
+  claim if succeeds { save_bank returned _ }
+  claim never uses files except [files.read, save_bank]
+
   for file in files { refuse_to_overwrite(file, options.out) }
   named = name_files(files).entry_list()
   coded_files = cores.map(named, entry => code_file(entry.key, entry.value))
+  spec all_coded = coded_files
+  prove every at, coded in all_coded { was_coded(files[at], coded.rate, coded.fragment) }
 
   rate = coded_files[0].rate
   var fragments = Map<Text, Fragment>(), rows = List<List<Text>>()
   for at, coded in take coded_files {
+    invariant fragments.size == at
+    invariant every done, entry in fragments.entry_list() {
+      entry.key == named[done].key
+        and entry.value == all_coded[done].fragment
+        and all_coded[done].rate == rate
+    }
+
     if coded.rate != rate {
       fail Refusal {
         message: "{files[at].text()} is at {coded.rate} Hz, but {files[0].text()} is at {rate} Hz",
@@ -86,7 +136,7 @@ fn build(files: Recordings, options: Build) {
     rows.push(coded.row)
   }
 
-  io.save(options.out.path(), bank.encode(Bank { rate, fragments }))
+  save_bank(options.out, Bank { rate, fragments })
   io.with_stdout(add => add(report.codings(rows)))
 }
 
