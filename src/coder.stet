@@ -17,6 +17,12 @@ pub fn encode(recording: [i16]) -> Coding {
   claim is_no_worse(result.fragment, Fragment.with_tail(greedy.encode(recording)), recording)
   claim has_short_quiet_tail(unpacked(result.fragment.bytes), recording.size)
 
+  // The searched coding isn't passed over unless it's worse.
+  spec searched = Fragment.with_tail(search.encode(recording))
+  claim if is_no_worse(searched, Fragment.with_tail(greedy.encode(recording)), recording) {
+    result.fragment == searched
+  }
+
   choose(
     searched: Fragment.with_tail(search.encode(recording)),
     fallback: Fragment.with_tail(greedy.encode(recording)),

@@ -11,6 +11,13 @@ import ./names
 import ./report
 import ./wav
 
+must only panic explicitly
+
+// Only these two write files, and only for the commands whose claims say what they write.
+claim never uses files except [files.read, save_bank, write_output]
+claim never uses save_bank except [build]
+claim never uses write_output except [say]
+
 // Codes station announcements as fragments that join without clicks.
 type Command =
   | build(recordings: Recordings, Build)        // code WAV files into a phrase bank
@@ -104,6 +111,11 @@ fn build(files: Recordings, options: Build) {
         entry.key == names.from_path(files[at].text())
           and was_coded(files[at], built.rate, entry.value)
       }
+  }
+
+  // The bank never replaces one of the recordings.
+  claim before save_bank(out, _) {
+    every file in files { io.is_same_file(file.path(), out.path()) returned false }
   }
 
   claim save_bank.calls.size <= 1
@@ -202,6 +214,11 @@ fn say(file: cli.File, wanted: Names, options: Say) {
         and (options.codes or announcement.sound_of(loaded, asked).size <= wav.max_samples) {
       write_output called
     }
+  }
+
+  // The announcement never replaces the bank.
+  claim before write_output(out, _) {
+    if out.file() is some(named) { io.is_same_file(file.path(), named.path()) returned false }
   }
 
   claim write_output.calls.size <= 1
