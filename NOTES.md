@@ -17,4 +17,4 @@
 - `build` replaces the whole bank, and writes nothing if any recording is refused.
 - An output is refused if it's one of the command's inputs.
 - A refused announcement names every fragment that's missing.
-- An empty recording makes an empty fragment.
+- An empty recording makes an empty fragment. But a WAV file that declares no samples is refused if it isn't the size that its header gives, since that's what an interrupted recorder leaves.

@@ -62,7 +62,11 @@ pub fn decode(file: [u8]) -> Audio fails Problem {
     fail :not_wav
   }
 
-  read_chunks(file[12..]) catch cursor.Error(_) { fail :truncated }
+  audio = read_chunks(file[12..]) catch cursor.Error(_) { fail :truncated }
+
+  // A recorder fills in the sizes last. If it's stopped first, they say that there are no samples.
+  if audio.samples.is_empty() and file.load_le32(4) != file.size - 8 { fail :malformed }
+  audio
 }
 
 fn read_chunks(chunks: [u8]) -> Audio {

@@ -49,6 +49,15 @@ test "impossible files are refused" {
   expect decode(riff(chunk("fmt ", from_hex(mono_8khz)) + chunk("data", [0]))) fails :malformed
 }
 
+test "a recording whose sizes were never filled in isn't taken for an empty one" {
+  var file = encode(Audio { rate: 8000, samples: [] })
+  expect decode(riff(file[12..] + chunk("LIST", "odd"))).samples == []
+
+  file.extend(encode(example)[header_size..])
+  expect decode(file) fails :malformed
+  expect decode(concat(["RIFF", [0, 0, 0, 0], file[8..]])) fails :malformed
+}
+
 test "a file that's cut short anywhere is refused" {
   file = encode(example)
   for size in 12..file.size { expect decode(file[..size]) fails :truncated }
