@@ -63,6 +63,15 @@ test "a build that's refused leaves the old bank alone" with scenarios {
   })
 }
 
+test "two spellings of one name can't both be in a bank" with scenarios {
+  with_recordings(() => {
+    record("て\u{3099}す.wav", [0])
+    expect run_command("build です.wav て\u{3099}す.wav -o bank")
+      == refused("です.wav and て\u{3099}す.wav would both be called です")
+    expect read_file_bytes("bank") is none
+  })
+}
+
 test "whatever fails, the bank is the old one or the new one" with scenarios {
   with_recordings(() => {
     write_file("bank", "old")
@@ -123,6 +132,13 @@ test "say refuses a damaged bank, and won't write over a good one" with scenario
     expect run_command("say cut 新宿 -o -") == refused("cut: the bank is damaged or cut short")
     expect run_command("say bank 新宿 -o bank")
       == refused("bank: the output would overwrite this input")
+  })
+}
+
+test "whatever fails, an announcement's file is the old one or the whole new one" with scenarios {
+  with_bank(() => {
+    write_file("out.wav", "old")
+    check_all_or_nothing("say bank です pause -o out.wav")
   })
 }
 

@@ -2,10 +2,12 @@
 """Checks the built program against a player and a greedy coder that follow README.md."""
 
 import array
+import io
 import os
 import pathlib
 import random
 import subprocess
+import wave
 import zlib
 
 import voice
@@ -64,9 +66,26 @@ def read_bank(file):
     return {name.decode(): codes for name, codes in zip(fields[::2], fields[1::2])}
 
 
+def write_bank(name, packed):
+    file = bytearray(b"EKI1" + voice.RATE.to_bytes(4, "little"))
+    for field in (name.encode(), packed):
+        size = len(field)
+        while size >= 128:
+            file.append(128 + size % 128)
+            size //= 128
+        file += bytes([size]) + field
+    return file + zlib.crc32(file).to_bytes(4, "little")
+
+
 def run(*arguments):
     command = [os.environ["PROGRAM"], *arguments]
     return subprocess.run(command, check=True, stdout=subprocess.PIPE).stdout
+
+
+def listen(bank, *names):
+    with wave.open(io.BytesIO(run("say", bank, *names, "-o", "-"))) as file:
+        assert file.getparams()[:3] == (1, 2, voice.RATE)
+        return list(array.array("h", file.readframes(file.getnframes())))
 
 
 noise = random.Random(1)
@@ -105,4 +124,23 @@ assert max(map(abs, alone["mamonaku"][len(recordings["mamonaku"]):]), default=0)
 names = [name for first in recordings for second in recordings for name in (first, second)]
 expected = [level for name in names for level in alone[name]]
 assert play(run("say", "bank", *names, "--codes", "-o", "-")) == expected
-assert list(array.array("h", run("say", "bank", *names, "-o", "-")[44:])) == expected
+assert listen("bank", *names) == expected
+
+# The proofs take the program's decoder as given, and a coder doesn't use every code at every step.
+# So this bank is made here, of codes that wander over all of them.
+codes, state, tried = [], REST, set()
+while len(tried) < 4 * len(SMALL_MOVES) or state != REST or len(codes) % 4:
+    level, step = state
+    if len(tried) < 4 * len(SMALL_MOVES):
+        code = noise.choice([0, 0, 1, 1, 2, 3])
+        if abs(level) + 2 * SMALL_MOVES[step] + 2 < 32768:  # Saturating could hide a wrong move.
+            tried.add((step, code))
+    else:
+        reach = sum(SMALL_MOVES[:step + 1]) + (step > 0)
+        code = 2 * (abs(level) > reach) + (level > 0)
+    codes.append(code)
+    state = advance(state, code)
+
+packed = bytes(sum(codes[at + i] << 2 * i for i in range(4)) for at in range(0, len(codes), 4))
+pathlib.Path("wander.bank").write_bytes(write_bank("wander", packed))
+assert listen("wander.bank", "wander") == play(packed)
