@@ -40,12 +40,7 @@ pub proof fn refuses_changed_byte(good: [u8], damaged: [u8], at: Size, byte: u8)
   claim if decode(good) succeeds { decode(damaged) fails }
 
   end = good.size - checksum_size
-  if at < end {
-    crc.crc32_shows_change(0, good[..end], at, byte)
-    prove damaged[..end] == good[..end].with_item_at(at, byte)
-  } else if end >= 0 {
-    prove damaged[..end] == good[..end]
-  }
+  if at < end { crc.crc32_shows_change(0, good[..end], at, byte) }
 }
 
 pub spec fn is_same(first: Bank, second: Bank) -> Bool {
