@@ -44,16 +44,35 @@ The decoder has a `level`, from -32,768 to 32,767, and a `step`, from 0 to 31. B
 The bank's layout is at the top of src/bank.stet.
 
 ## What's proved
+The proofs join up, from the samples that `build` reads to the announcement that `say` makes.
+
+Coding
 - A decoder that starts any fragment at rest ends it at rest. For a fragment that's read from a bank, this is checked each time the bank is loaded.
-- A tail can be found after any voice, and adds at most 54 samples (3.4 ms at 16 kHz). It goes no further from silence than the voice's last level or the smallest move the decoder could make there, whichever is larger. Both hold for the coding that's chosen.
-- The chosen coding covers the whole recording, and its squared error is no more than the greedy coding's, with the tail and without. The greedy coder always takes a code that lands nearest the sample.
+- A tail can be found after any voice, and adds at most 54 samples (3.4 ms at 16 kHz). It goes no further from silence than the voice's last level or the smallest move the decoder could make there, whichever is larger. Both limits hold for the coding that's chosen.
+- The chosen coding covers the whole recording, and its squared error is no more than the greedy coding's, with the tail and without. It's the searched coding whenever that meets this standard. The greedy coder always takes a code that lands nearest the sample.
+
+Banks
 - The bank that `build` saves has each recording's chosen coding under that recording's name, at the recordings' rate, and nothing else. It saves nothing if any recording is refused.
-- A bank's file gives back the rate, the names and the codes that were put in it, in order. A file is refused unless it ends with the CRC-32 of the rest, so a bank with any one byte changed is refused.
-- A WAV file that's written has a correct header and the samples it was given, and reads back the same.
-- Fragments are joined exactly when all of them are in the bank. The result is their codes in order, and it plays the same samples as they do one by one.
-- `say` writes once at most, and only the announcement that was asked for, from the bank that it read: the named fragments' codes, or a WAV file of their sounds at the bank's rate. It writes nothing if one is missing or the bank is refused.
+- A bank's file gives back the rate, the names and the codes that were put in it, in order.
+- A file is refused unless it ends with the CRC-32 of the rest, so a bank with any one byte changed is refused.
+
+Announcements
+- `say` writes only the announcement that was asked for, from the bank that it read, and only once. That's the named fragments' codes in order, or a WAV file at the bank's rate with the samples that each fragment plays by itself.
+- It writes nothing if a fragment is missing or the bank is refused. Once it has read a good bank that has them all, it refuses only an announcement that's too long for a WAV file.
+- A WAV file that it makes reads back as the same rate and samples.
+
+Neither command writes until the system has said that its output isn't one of its inputs, and nothing else in the program writes a file. No input can cause an overflow or a bad index in the program's own code.
+
+### Where the proofs stop
+- They start from the parsed command line. They end where a bank's bytes are handed to the library that saves them, and where an announcement's are printed or handed to `write_output`, whose one line saves them to a file.
+- They take as given the decoder's moves (`State.next`), how a path becomes a name (`names.from_path`), and which samples are in a WAV file that hasn't the plain 44-byte header.
+- They don't say that `build` accepts every good recording, or rule out running out of memory. That the search's levels stay in range is checked as it runs.
+- They rely on the claims of Stet's libraries.
 
 ## What's only tested
-- That the decoder is the one described above, and that files and reports hold what the coder and the decoder made. test/player.py checks banks and announcements with a player of its own.
-- That the search finds good codes. It's compared with a plain version and with the greedy coder, on synthetic voices only. It doesn't promise the best coding there is.
-- That a damaged bank or a truncated recording is refused, and that a crash leaves the old bank or the new one.
+- That the decoder is the one described above. test/player.py compares it with a player of its own, for every code at every step, and checks built banks, their tails and announcements with that player.
+- That the search finds good codes, on synthetic voices only. It doesn't promise the best coding there is. It's compared with the greedy coder and with a plain version, also on words that span several of its windows, where the seams may add no more than 3% to the error.
+- The command line, names, messages and reports, and that an announcement's file gets the bytes that were made for it.
+- That `build` accepts good recordings, with other WAV headers too, and refuses those that are truncated, unfinished or in another format.
+- That a bank which is cut short is refused. Damage to more than one byte is left to the checksum, which misses about one case in four billion.
+- That a crash leaves the old bank or announcement, or the whole new one.
