@@ -63,6 +63,16 @@ test "a build that's refused leaves the old bank alone" with scenarios {
   })
 }
 
+test "a recording whose header counts only its first block is refused" with scenarios {
+  with_recordings(() => {
+    record("first.wav", vowel(50, 9000.0))
+    write_file("渋谷.wav", concat([contents("first.wav")[..44], contents("新宿.wav")[44..]]))
+    expect run_command("build 渋谷.wav -o bank")
+      == refused("渋谷.wav: the WAV file has more in it than its header says")
+    expect read_file_bytes("bank") is none
+  })
+}
+
 test "two spellings of one name can't both be in a bank" with scenarios {
   with_recordings(() => {
     record("て\u{3099}す.wav", [0])
