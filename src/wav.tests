@@ -1,4 +1,5 @@
 import codec
+import ./voices { word }
 
 fn from_hex(digits: Str) -> List<u8> {
   codec.from_hex(digits.replace(" ", "")) else panic("it isn't hex")
@@ -56,6 +57,37 @@ test "a recording whose sizes were never filled in isn't taken for an empty one"
   file.extend(encode(example)[header_size..])
   expect decode(file) fails :malformed
   expect decode(concat(["RIFF", [0, 0, 0, 0], file[8..]])) fails :malformed
+}
+
+fn chunks_of(samples: List<i16>) -> List<u8> { encode(Audio { rate: 8000, samples })[12..] }
+
+test "a file is refused if it has sound that its data chunk doesn't count" {
+  samples = word(1500, seed: each(0..4)) + [1]
+  shape = each(0..4)
+  for counted in 0..samples.size {
+    (start, rest) = (chunks_of(samples[..counted]), chunks_of(samples[counted..]))
+    file = match shape {
+      0 => riff(start) + rest[32..]     // Neither size counts the rest.
+      1 => riff(start + rest[32..])     // Only the file's size does.
+      2 => riff(start + rest[24..])     // It's in a second data chunk.
+      else => riff(start) + riff(rest)  // It's in a second file, which was joined to the first.
+    }
+
+    expect decode(file) fails
+  }
+}
+
+test "tags and padding after the samples don't get a recording refused" {
+  tags = chunk("LIST", "odd") + chunk("cue ", "") + chunk("id3 ", each("odd", "even"))
+  id3v1 = concat(["TAG", List.filled(125, u8('x'))])
+  ending = each(List<u8>(), List.filled(1, u8(0)), List.filled(509, u8(0)), id3v1)
+  chunks = chunks_of(example.samples)
+  expect decode(riff(chunks) + ending) == example
+  expect decode(riff(chunks + tags) + ending) == example
+
+  // Some programs don't count the tags that they add, or don't pad the last one.
+  expect decode(riff(chunks) + tags + ending) == example
+  expect decode(riff(chunks + chunk("LIST", "odd")[..11])) == example
 }
 
 test "a file that's cut short anywhere is refused" {
