@@ -18,3 +18,4 @@
 - An output is refused if it's one of the command's inputs.
 - A refused announcement names every fragment that's missing.
 - An empty recording makes an empty fragment. But a WAV file that declares no samples is refused if it isn't the size that its header gives, since that's what an interrupted recorder leaves.
+- A WAV file is refused if more sound could follow the samples that its header counts. Only whole chunks of other kinds may follow them, and then zeros or an ID3v1 tag.

@@ -73,6 +73,6 @@ Neither command writes until the system has said that its output isn't one of it
 - That the decoder is the one described above. test/player.py compares it with a player of its own, for every code at every step, and checks built banks, their tails and announcements with that player.
 - That the search finds good codes, on synthetic voices only. It doesn't promise the best coding there is. It's compared with the greedy coder and with a plain version, also on words that span several of its windows, where the seams may add no more than 3% to the error.
 - The command line, names, messages and reports, and that an announcement's file gets the bytes that were made for it.
-- That `build` accepts good recordings, with other WAV headers too, and refuses those that are truncated, unfinished or in another format.
+- That `build` accepts good recordings, with other WAV headers too, and refuses those that are truncated, unfinished or in another format. An unfinished one gets through if the samples that its header doesn't count are all zero, or happen to spell a chunk or a tag.
 - That a bank which is cut short is refused. Damage to more than one byte is left to the checksum, which misses about one case in four billion.
 - That a crash leaves the old bank or announcement, or the whole new one.

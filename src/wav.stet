@@ -11,6 +11,7 @@ pub data Audio { rate: SampleRate, samples: List<i16> }
 pub table Problem | message: Str {
   not_wav         | "it isn't a WAV file"
   truncated       | "the WAV file is cut short"
+  uncounted       | "the WAV file has more in it than its header says"
   malformed       | "the WAV file is damaged"
   not_mono        | "it isn't mono"
   not_16_bit_pcm  | "it isn't 16-bit PCM"
@@ -19,6 +20,7 @@ pub table Problem | message: Str {
 const header_size = 44
 const pcm_tag = 1
 const extensible_tag = 0xFFFE
+const id3v1_size = 128
 
 // The most that the format's 32-bit sizes allow.
 pub const max_samples = ((1 << 32) - 1 - (header_size - 8)) / 2
@@ -64,7 +66,8 @@ pub fn decode(file: [u8]) -> Audio fails Problem {
 
   audio = read_chunks(file[12..]) catch cursor.Error(_) { fail :truncated }
 
-  // A recorder fills in the sizes last. If it's stopped first, they say that there are no samples.
+  // A recorder fills in the sizes last. If it's stopped first, they say that there are no samples,
+  // and any silence that it had recorded looks like padding.
   if audio.samples.is_empty() and file.load_le32(4) != file.size - 8 { fail :malformed }
   audio
 }
@@ -88,6 +91,7 @@ fn read_chunks(chunks: [u8]) -> Audio {
     if id == "fmt ".bytes { rate = read_format(body) }
     if id == "data".bytes {
       if size % 2 != 0 { fail Problem.malformed }
+      if not is_soundless(input.rest) { fail Problem.uncounted }
       return Audio {
         rate: rate else fail Problem.malformed,
         samples: List.filled_by(body.size / 2, at => i16.wrap(body.load_le16(2 * at))),
@@ -96,6 +100,22 @@ fn read_chunks(chunks: [u8]) -> Audio {
 
     _ = input.bytes(size % 2)  // A chunk is padded to an even size.
   }
+}
+
+// What follows the samples may be other chunks, and then zeros or an ID3v1 tag. Anything else could
+// be more of the recording.
+fn is_soundless(ending: [u8]) -> Bool {
+  var rest = ending
+  while rest.any(byte => byte != 0) {
+    if rest.size == id3v1_size and rest.starts_with("TAG") { return true }
+    if rest.size < 8 { return false }
+    (id, size) = (rest[..4], Int(rest.load_le32(4)))
+    if not id.all(byte => byte is ' '..='~') or size > rest.size - 8 { return false }
+    if id == "data".bytes or id == "RIFF".bytes { return false }
+    rest = rest[min(8 + size + size % 2, rest.size)..]  // The last chunk may lack its padding.
+  }
+
+  true
 }
 
 fn read_format(body: [u8]) -> SampleRate fails Problem {

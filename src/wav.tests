@@ -53,10 +53,11 @@ test "impossible files are refused" {
 test "a recording whose sizes were never filled in isn't taken for an empty one" {
   var file = encode(Audio { rate: 8000, samples: [] })
   expect decode(riff(file[12..] + chunk("LIST", "odd"))).samples == []
+  expect decode(concat([file, [0, 0, 0, 0]])) fails :malformed
 
   file.extend(encode(example)[header_size..])
-  expect decode(file) fails :malformed
-  expect decode(concat(["RIFF", [0, 0, 0, 0], file[8..]])) fails :malformed
+  expect decode(file) fails :uncounted
+  expect decode(concat(["RIFF", [0, 0, 0, 0], file[8..]])) fails :uncounted
 }
 
 fn chunks_of(samples: List<i16>) -> List<u8> { encode(Audio { rate: 8000, samples })[12..] }
@@ -73,7 +74,7 @@ test "a file is refused if it has sound that its data chunk doesn't count" {
       else => riff(start) + riff(rest)  // It's in a second file, which was joined to the first.
     }
 
-    expect decode(file) fails
+    expect decode(file) fails :uncounted
   }
 }
 
