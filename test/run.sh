@@ -21,6 +21,9 @@ code=0
 [ "$(cat err)" = "ekiphrase: missing from line.bank: shibuya" ]
 [ ! -e refused.wav ]
 
+# A bank that's sent down a pipe has no report mixed into it.
+"$PROGRAM" build recordings/*.wav -o /dev/stdout | cmp - line.bank
+
 # Names in Shift JIS aren't UTF-8, and still mustn't be taken for one another.
 cp recordings/shinjuku.wav "$(printf '\220V.wav')"
 "$PROGRAM" build "$(printf '\220V.wav')" -o legacy.bank > report
