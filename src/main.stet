@@ -18,6 +18,9 @@ claim never uses files except [files.read, save_bank, write_output]
 claim never uses save_bank except [build]
 claim never uses write_output except [say]
 
+// A bank or an announcement may be on its way to standard output, so nothing else prints.
+claim never uses Stdout except [build, write_output, list, cli.read, cli.report]
+
 // Codes station announcements as fragments that join without clicks.
 type Command =
   | build(recordings: Recordings, Build)        // code WAV files into a phrase bank
@@ -44,6 +47,8 @@ Say is cli.Cli { out as "-o --out" }
 data Refusal { message: Text }
 
 data CodedFile { rate: wav.SampleRate, fragment: Fragment, row: List<Text> }
+
+fn standard_output() -> Path { "/dev/stdout" }
 
 fn refuse_to_overwrite(input: cli.File, out: cli.File) {
   if io.is_same_file(input.path(), out.path()) {
@@ -118,9 +123,15 @@ fn build(files: Recordings, options: Build) {
     every file in files { io.is_same_file(file.path(), out.path()) returned false }
   }
 
+  // Nothing is printed into the bank.
+  claim before io.with_stdout(_) {
+    io.is_same_file(options.out.path(), standard_output()) returned false
+  }
+
   claim save_bank.calls.size <= 1
   claim if succeeds { save_bank returned _ }
   claim never uses files except [files.read, save_bank]
+  claim never uses Stdout except [io.with_stdout]
 
   for file in files { refuse_to_overwrite(file, options.out) }
   named = name_files(files).entry_list()
