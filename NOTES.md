@@ -15,6 +15,7 @@
 ## Other rules
 - Names are compared in Unicode's form NFC, and case matters. Two recordings with the same name are refused.
 - `build` replaces the whole bank, and writes nothing if any recording is refused.
+- `build` prints its report after it has saved the bank, so the bank stays if the report can't be printed. It prints none if the bank itself goes to standard output, as with `-o /dev/stdout`.
 - An output is refused if it's one of the command's inputs.
 - A refused announcement names every fragment that's missing.
 - An empty recording makes an empty fragment. But a WAV file that declares no samples is refused if it isn't the size that its header gives, since that's what an interrupted recorder leaves.

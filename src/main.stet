@@ -48,7 +48,7 @@ data Refusal { message: Text }
 
 data CodedFile { rate: wav.SampleRate, fragment: Fragment, row: List<Text> }
 
-fn standard_output() -> Path { "/dev/stdout" }
+fn is_standard_output(file: cli.File) -> Bool { io.is_same_file(file.path(), "/dev/stdout") }
 
 fn refuse_to_overwrite(input: cli.File, out: cli.File) {
   if io.is_same_file(input.path(), out.path()) {
@@ -124,9 +124,7 @@ fn build(files: Recordings, options: Build) {
   }
 
   // Nothing is printed into the bank.
-  claim before io.with_stdout(_) {
-    io.is_same_file(options.out.path(), standard_output()) returned false
-  }
+  claim before io.with_stdout(_) { is_standard_output(options.out) returned false }
 
   claim save_bank.calls.size <= 1
   claim if succeeds { save_bank returned _ }
@@ -159,8 +157,9 @@ fn build(files: Recordings, options: Build) {
     rows.push(coded.row)
   }
 
+  is_printing_bank = is_standard_output(options.out)
   save_bank(options.out, Bank { rate, fragments })
-  io.with_stdout(add => add(report.codings(rows)))
+  if not is_printing_bank { io.with_stdout(add => add(report.codings(rows))) }
 }
 
 fn load_bank(file: cli.File) -> Bank {
