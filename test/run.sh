@@ -24,6 +24,16 @@ code=0
 # A bank that's sent down a pipe has no report mixed into it.
 "$PROGRAM" build recordings/*.wav -o /dev/stdout | cmp - line.bank
 
+# An announcement isn't added to its own bank, however standard output is spelled.
+for out in /dev/stdout -; do
+  cp line.bank own.bank
+  code=0
+  "$PROGRAM" say own.bank desu -o "$out" >> own.bank 2> err || code=$?
+  cmp own.bank line.bank
+  [ "$code" = 1 ]
+  [ "$(cat err)" = "ekiphrase: own.bank: the output would overwrite this input" ]
+done
+
 # Names in Shift JIS aren't UTF-8, and still mustn't be taken for one another.
 cp recordings/shinjuku.wav "$(printf '\220V.wav')"
 "$PROGRAM" build "$(printf '\220V.wav')" -o legacy.bank > report
