@@ -226,9 +226,13 @@ fn say(file: cli.File, wanted: Names, options: Say) {
     }
   }
 
-  // The announcement never replaces the bank.
+  // The announcement is never written to the bank's file.
   claim before write_output(out, _) {
-    if out.file() is some(named) { io.is_same_file(file.path(), named.path()) returned false }
+    if out.file() is some(named) {
+      io.is_same_file(file.path(), named.path()) returned false
+    } else {
+      is_standard_output(file) returned false
+    }
   }
 
   claim write_output.calls.size <= 1
