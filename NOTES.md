@@ -16,7 +16,7 @@
 - Names are compared in Unicode's form NFC, and case matters. Two recordings with the same name are refused.
 - `build` replaces the whole bank, and writes nothing if any recording is refused.
 - `build` prints its report after it has saved the bank, so the bank stays if the report can't be printed. It prints none if the bank itself goes to standard output, as with `-o /dev/stdout`.
-- An output is refused if it's one of the command's inputs.
+- The output that `-o` gives, even as `-`, is refused if it's one of the command's inputs.
 - A refused announcement names every fragment that's missing.
 - An empty recording makes an empty fragment. But a WAV file that declares no samples is refused if it isn't the size that its header gives, since that's what an interrupted recorder leaves.
 - A WAV file is refused if more sound could follow the samples that its header counts. Only whole chunks of other kinds may follow them, and then zeros or an ID3v1 tag.

@@ -50,10 +50,12 @@ data CodedFile { rate: wav.SampleRate, fragment: Fragment, row: List<Text> }
 
 fn is_standard_output(file: cli.File) -> Bool { io.is_same_file(file.path(), "/dev/stdout") }
 
+fn overwriting(input: cli.File) -> Refusal {
+  Refusal { message: "{input.text()}: the output would overwrite this input" }
+}
+
 fn refuse_to_overwrite(input: cli.File, out: cli.File) {
-  if io.is_same_file(input.path(), out.path()) {
-    fail Refusal { message: "{input.text()}: the output would overwrite this input" }
-  }
+  if io.is_same_file(input.path(), out.path()) { fail overwriting(input) }
 }
 
 // The file was read, and held a recording at this rate whose chosen coding is the fragment.
@@ -240,7 +242,12 @@ fn say(file: cli.File, wanted: Names, options: Say) {
   claim never uses files except [files.read, write_output]
   claim never uses Stdout except [write_output]
 
-  if options.out.file() is some(out) { refuse_to_overwrite(file, out) }
+  if options.out.file() is some(out) {
+    refuse_to_overwrite(file, out)
+  } else if is_standard_output(file) {
+    fail overwriting(file)
+  }
+
   loaded = load_bank(file)
   joined = announcement.join(loaded, names.all_normalized(wanted)) catch missing {
     fail Refusal { message: "missing from {file.text()}: {missing.names.join(", ")}" }
