@@ -53,6 +53,7 @@ Coding
 
 Banks
 - The bank that `build` saves has each recording's chosen coding under that recording's name, at the recordings' rate, and nothing else. It saves nothing if any recording is refused.
+- A recording whose file has an extension is named after that file, without its folder or its last extension, in Unicode's form NFC.
 - A bank's file gives back the rate, the names and the codes that were put in it, in order.
 - A file is refused unless it ends with the CRC-32 of the rest, so a bank with any one byte changed is refused.
 
@@ -65,7 +66,7 @@ Neither command writes until the system has said that its output isn't one of it
 
 ### Where the proofs stop
 - They start from the parsed command line. They end where a bank's bytes are handed to the library that saves them, and where an announcement's are printed or handed to `write_output`, whose one line saves them to a file.
-- They take as given the decoder's moves (`State.next`), how a path becomes a name (`names.from_path`), and which samples are in a WAV file that hasn't the plain 44-byte header.
+- They take as given the decoder's moves (`State.next`), the name of a file that has no extension, and which samples are in a WAV file that hasn't the plain 44-byte header.
 - They don't say that `build` accepts every good recording, or rule out running out of memory. That the search's levels stay in range is checked as it runs.
 - They rely on the claims of Stet's libraries.
 

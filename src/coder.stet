@@ -14,14 +14,14 @@ pub data Error { voice: i128, with_tail: i128 }
 pub data Coding { fragment: Fragment, method: Method, searched_error: Error, greedy_error: Error }
 
 pub fn encode(recording: [i16]) -> Coding {
-  claim is_no_worse(result.fragment, Fragment.with_tail(greedy.encode(recording)), recording)
+  spec searched = Fragment.with_tail(search.encode(recording))
+  spec fallback = Fragment.with_tail(greedy.encode(recording))
+  claim is_no_worse(result.fragment, fallback, recording)
   claim has_short_quiet_tail(unpacked(result.fragment.bytes), recording.size)
 
-  // The searched coding isn't passed over unless it's worse.
-  spec searched = Fragment.with_tail(search.encode(recording))
-  claim if is_no_worse(searched, Fragment.with_tail(greedy.encode(recording)), recording) {
-    result.fragment == searched
-  }
+  // The searched coding isn't passed over unless it's worse, and `method` says which was used.
+  claim (result.method == :searched) == is_no_worse(searched, fallback, recording)
+  claim result.fragment == if result.method == :searched { searched } else { fallback }
 
   choose(
     searched: Fragment.with_tail(search.encode(recording)),

@@ -12,9 +12,24 @@ pub fn all_normalized(names: [Text]) -> List<Text> {
   names.map(name => normalized(name))
 }
 
+// The path is a folder, if any, then a name from `start` to `dot`, and then one extension.
+pub spec fn has_name_at(path: [u8], start: Int, dot: Int) -> Bool {
+  0 <= start < dot < path.size
+    and (start == 0 or path[start - 1] == '/')
+    and path[dot] == '.'
+    and every at in start..path.size { path[at] != '/' and (at <= dot or path[at] != '.') }
+}
+
 // A recording's name is its file's, without the folder or the extension.
 pub fn from_path(path: Str) -> Text {
-  file_name = path.split('/').last() else path
+  claim every start: Size, name: Text {
+    if has_name_at(path.bytes, start, start + name.size)
+        and path.bytes[start..start + name.size] == name.bytes {
+      result == unicode.nfc(name)
+    }
+  }
+
+  file_name = if path.find_last('/') is some(slash) { path[slash + 1..] } else { path }
   if file_name.find_last('.') is some(dot) and dot > 0 { return normalized(file_name[..dot]) }
   normalized(file_name)
 }

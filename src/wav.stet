@@ -25,6 +25,11 @@ const id3v1_size = 128
 // The most that the format's 32-bit sizes allow.
 pub const max_samples = ((1 << 32) - 1 - (header_size - 8)) / 2
 
+// No WAV file could hold a sound that's refused as too long.
+pub proof fn holds_no_more(file: [u8], rate: Int, samples: [i16]) {
+  claim if holds(file, rate, samples) { samples.size <= max_samples }
+}
+
 // A WAV file holds the rate and the samples that were put in it.
 pub proof fn reads_back(audio: Audio) {
   require audio.samples.size <= max_samples
