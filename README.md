@@ -22,6 +22,7 @@ Build it with `stet build -o tmp/ekiphrase`. If you have no recordings, test/voi
     ekiphrase: missing from tmp/line.bank: shibuya
 
 - Recordings are mono 16-bit WAV files at one sample rate. Each is named after its file, so 新宿.wav is 新宿. Leave 20 samples of silence before a voice, since the decoder needs about that long to get loud. For a pause, record silence.
+- The decoder follows high frequencies poorly, so record at a high rate. One bright voice came out 5 dB above the noise at 8 kHz, 11 dB when resampled to 16 kHz, and 22 dB at 48 kHz.
 - `build` shows each coding's signal-to-noise ratio, tail included. The searched one is used if it's no worse than the greedy one, both with the tail and without.
 - `say --codes` writes the joined codes for a player, in place of a WAV file, and `-o -` writes to standard output.
 - The exit code is 1 if an announcement, a recording or a bank is refused, and 2 for a wrong command line or a file that can't be read or written.
@@ -62,10 +63,11 @@ Announcements
 - It writes nothing if a fragment is missing or the bank is refused. Once it has read a good bank that has them all, it refuses only an announcement that's too long for a WAV file.
 - A WAV file that it makes reads back as the same rate and samples.
 
-Neither command writes until the system has said that its output isn't one of its inputs, and nothing else in the program writes a file. No input can cause an overflow or a bad index in the program's own code.
+No bank or announcement is written until the system has said that it isn't going to one of the command's inputs. Nothing else is printed into one, and nothing else in the program saves a file. No input can cause an overflow or a bad index in the program's own code.
 
 ### Where the proofs stop
 - They start from the parsed command line. They end where a bank's bytes are handed to the library that saves them, and where an announcement's are printed or handed to `write_output`, whose one line saves them to a file.
+- The tables that `build` and `list` print go wherever the shell sends them, even onto the end of an input.
 - They take as given the decoder's moves (`State.next`), the name of a file that has no extension, and which samples are in a WAV file that hasn't the plain 44-byte header.
 - They don't say that `build` accepts every good recording, or rule out running out of memory. That the search's levels stay in range is checked as it runs.
 - They rely on the claims of Stet's libraries.

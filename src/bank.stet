@@ -3,7 +3,7 @@
 //   4 bytes  "EKI1"
 //   4 bytes  the sample rate
 //   for each fragment
-//            the size of its name, and the name in UTF-8
+//            the size of its name, and the name in UTF-8, which `say` only finds if it's in NFC
 //            the size of its codes in bytes, and the codes
 //   4 bytes  the CRC-32 of all that comes before
 import crc
