@@ -68,7 +68,7 @@ No bank or announcement is written until the system has said that it isn't going
 ### Where the proofs stop
 - They start from the parsed command line. They end where a bank's bytes are handed to the library that saves them, and where an announcement's are printed or handed to `write_output`, whose one line saves them to a file.
 - The tables that `build` and `list` print go wherever the shell sends them, even onto the end of an input.
-- They take as given the decoder's moves (`State.next`), the name of a file that has no extension, and which samples are in a WAV file that hasn't the plain 44-byte header.
+- They take as given the decoder's moves (`State.next`), the name of a file that has no extension, the one line that asks whether a file is standard output (`is_standard_output`), and which samples are in a WAV file that hasn't the plain 44-byte header.
 - They don't say that `build` accepts every good recording, or rule out running out of memory. That the search's levels stay in range is checked as it runs.
 - They rely on the claims of Stet's libraries.
 
