@@ -63,6 +63,18 @@ test "a build that's refused leaves the old bank alone" with scenarios {
   })
 }
 
+fn not_replaced(path: Str) -> CommandResult {
+  refused("{path}: it isn't a phrase bank, so it won't be replaced")
+}
+
+test "a build that forgets the bank's name spares the first recording" with scenarios {
+  with_recordings(() => {
+    take_one = contents("です.wav")
+    expect run_command("build -o です.wav pause.wav 新宿.wav") == not_replaced("です.wav")
+    expect contents("です.wav") == take_one
+  })
+}
+
 test "a recording whose header counts only its first block is refused" with scenarios {
   with_recordings(() => {
     record("first.wav", vowel(50, 9000.0))
