@@ -101,7 +101,20 @@ fn name_files(files: [cli.File]) -> Map<Text, cli.File> {
   named
 }
 
+// The system has said that there's no ordinary file here, or that it's empty or begins as a bank.
+spec fn was_found_replaceable(path: Path) -> Bool {
+  any io.stat(asked) returned found {
+    asked == path
+      and if found is some(stat) and stat.kind == :file and stat.size > 0 {
+        any io.File.read_exact(file, at, _) returned start {
+          file.name == path.display() and at == 0 and start is some(bytes) and bytes == "EKI1".bytes
+        }
+      }
+  }
+}
+
 fn save_bank(out: cli.File, built: Bank) {
+  claim before io.save(path, _, _) { was_found_replaceable(path) }
   claim before io.save(path, saved, _) { path == out.path() and saved == bank.file_bytes(built) }
   claim if succeeds { io.save returned _ }
   claim never uses files except [io.save]

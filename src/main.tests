@@ -75,6 +75,20 @@ test "a build that forgets the bank's name spares the first recording" with scen
   })
 }
 
+test "build replaces just the files that are empty or begin as a bank" (rest: List<u8>)
+    with scenarios {
+  before = concat([each("", "E", "EKI", "EKI1", "EKI2", "eki1", " EKI1", "RIFF"), rest])
+  with_recordings(() => {
+    write_file("out", before)
+    outcome = run_command("build pause.wav -o out")
+    if before.is_empty() or before.starts_with("EKI1") {
+      expect outcome.exit_code == 0 and bank.decode(contents("out")).fragments.keys() == ["pause"]
+    } else {
+      expect outcome == not_replaced("out") and contents("out") == before
+    }
+  })
+}
+
 test "a recording whose header counts only its first block is refused" with scenarios {
   with_recordings(() => {
     record("first.wav", vowel(50, 9000.0))
