@@ -1,7 +1,6 @@
 # Notes
 
 ## Open questions
-- Should `build` refuse to replace a file that isn't a bank? It replaces whatever `-o` names, unless that's an input. So `build -o voice/*.wav`, with the bank's name forgotten, destroys the first recording.
 - Should a recording that doesn't end in silence be faded out or refused? It's coded as it is, so one that's cut off while loud, or has a DC offset, falls to silence within 54 samples. That may be heard as a click, whatever follows it.
 - Should file names in Shift JIS be converted? They're kept apart as bytes, so `list` can't show them, and `say` finds them only by the same bytes.
 
@@ -12,12 +11,14 @@
 4. The searched coding is used only when its error is no worse than the greedy one's, both over the recording alone and with the tail counted against silence. Error is the sum of the squared differences.
 5. An announcement is just the fragments asked for, in order. If any is missing, nothing is written.
 6. A bank gives back what was put in it, and a damaged one is refused, not played.
+7. `build` never replaces a file that holds anything but a bank.
 
 ## Other rules
 - Recordings are WAV files of mono 16-bit PCM, all at one sample rate. Others are refused, not converted.
 - Names are compared in Unicode's form NFC, and case matters. Two recordings with the same name are refused.
 - Names in a bank from another program have to be in NFC, or `say` won't find them.
 - `build` replaces the whole bank, and writes nothing if any recording is refused.
+- `build` replaces an ordinary file only if it's empty or begins with `EKI1`, however damaged the rest is. Any other is refused as not a phrase bank, even if it's also an input, or is reached by a link or by `/dev/stdout`. One that has bytes but can't be read is left alone, with exit code 2. `say` makes no such check.
 - `build` prints its report after it has saved the bank, so the bank stays if the report can't be printed. It prints none if the bank itself goes to standard output, as with `-o /dev/stdout`.
 - The output that `-o` gives, even as `-`, is refused if it's one of the command's inputs.
 - A refused announcement names every fragment that's missing.

@@ -24,6 +24,7 @@ Build it with `stet build -o tmp/ekiphrase`. If you have no recordings, test/voi
 - Recordings are mono 16-bit WAV files at one sample rate. Each is named after its file, so 新宿.wav is 新宿. Leave 20 samples of silence before a voice, since the decoder needs about that long to get loud. For a pause, record silence.
 - The decoder follows high frequencies poorly, so record at a high rate. One bright voice came out 5 dB above the noise at 8 kHz, 11 dB when resampled to 16 kHz, and 22 dB at 48 kHz.
 - `build` shows each coding's signal-to-noise ratio, tail included. The searched one is used if it's no worse than the greedy one, both with the tail and without.
+- `build` only replaces a bank or an empty file, so forgetting the bank's name after `-o` can't cost you a recording.
 - `say --codes` writes the joined codes for a player, in place of a WAV file, and `-o -` writes to standard output.
 - The exit code is 1 if an announcement, a recording or a bank is refused, and 2 for a wrong command line or a file that can't be read or written.
 
@@ -54,6 +55,7 @@ Coding
 
 Banks
 - The bank that `build` saves has each recording's chosen coding under that recording's name, at the recordings' rate, and nothing else. It saves nothing if any recording is refused.
+- Just before it saves, `build` has seen that there's no ordinary file to replace, or that the file is empty or begins with a bank's four opening bytes.
 - A recording whose file has an extension is named after that file, without its folder or its last extension, in Unicode's form NFC.
 - A bank's file gives back the rate, the names and the codes that were put in it, in order.
 - A file is refused unless it ends with the CRC-32 of the rest, so a bank with any one byte changed is refused.
@@ -67,6 +69,7 @@ No bank or announcement is written until the system has said that it isn't going
 
 ### Where the proofs stop
 - They start from the parsed command line. They end where a bank's bytes are handed to the library that saves them, and where an announcement's are printed or handed to `write_output`, whose one line saves them to a file.
+- Looking at the old file and saving the bank are two steps, so a file that another program puts there during the save itself is still replaced.
 - The tables that `build` and `list` print go wherever the shell sends them, even onto the end of an input.
 - They take as given the decoder's moves (`State.next`), the name of a file that has no extension, the one line that asks whether a file is standard output (`is_standard_output`), and which samples are in a WAV file that hasn't the plain 44-byte header.
 - They don't say that `build` accepts every good recording, or rule out running out of memory. That the search's levels stay in range is checked as it runs.
@@ -77,5 +80,6 @@ No bank or announcement is written until the system has said that it isn't going
 - That the search finds good codes, on synthetic voices only. It doesn't promise the best coding there is. It's compared with the greedy coder and with a plain version, also on words that span several of its windows, where the seams may add no more than 3% to the error.
 - The command line, names, messages and reports, and that an announcement's file gets the bytes that were made for it.
 - That `build` accepts good recordings, with other WAV headers too, and refuses those that are truncated, unfinished or in another format. An unfinished one gets through if the samples that its header doesn't count are all zero, or happen to spell a chunk or a tag.
+- That `build` does replace an old bank or an empty file, and writes to devices.
 - That a bank which is cut short is refused. Damage to more than one byte is left to the checksum, which misses about one case in four billion.
 - That a crash leaves the old bank or announcement, or the whole new one.

@@ -15,7 +15,7 @@ import ./wav { SampleRate }
 
 must not panic
 
-const magic = "EKI1"
+pub const magic = "EKI1"
 const checksum_size = 4
 
 pub data Bank { rate: SampleRate, fragments: Map<Text, Fragment> }

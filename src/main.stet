@@ -58,6 +58,14 @@ fn refuse_to_overwrite(input: cli.File, out: cli.File) {
   if io.is_same_file(input.path(), out.path()) { fail overwriting(input) }
 }
 
+fn refuse_to_replace_non_bank(out: cli.File) {
+  stat = io.stat(out.path()) else return
+  if stat.kind != :file or stat.size == 0 { return }
+  start = io.open(out.path()).read_exact(0, bank.magic.size)
+  if start is some(bytes) and bytes == bank.magic.bytes { return }
+  fail Refusal { message: "{out.text()}: it isn't a phrase bank, so it won't be replaced" }
+}
+
 // The file was read, and held a recording at this rate whose chosen coding is the fragment.
 spec fn was_coded(file: cli.File, rate: Int, fragment: Fragment) -> Bool {
   any io.read(path, _) returned contents {
@@ -117,9 +125,11 @@ fn save_bank(out: cli.File, built: Bank) {
   claim before io.save(path, _, _) { was_found_replaceable(path) }
   claim before io.save(path, saved, _) { path == out.path() and saved == bank.file_bytes(built) }
   claim if succeeds { io.save returned _ }
-  claim never uses files except [io.save]
+  claim never uses files except [files.read, io.save]
 
-  io.save(out.path(), bank.encode(built))
+  encoded = bank.encode(built)
+  refuse_to_replace_non_bank(out)  // A file may have been put there since the build began.
+  io.save(out.path(), encoded)
 }
 
 fn build(files: Recordings, options: Build) {
@@ -146,6 +156,7 @@ fn build(files: Recordings, options: Build) {
   claim never uses files except [files.read, save_bank]
   claim never uses Stdout except [io.with_stdout]
 
+  refuse_to_replace_non_bank(options.out)
   for file in files { refuse_to_overwrite(file, options.out) }
   named = name_files(files).entry_list()
   coded_files = cores.map(named, entry => code_file(entry.key, entry.value))

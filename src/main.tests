@@ -1,6 +1,8 @@
 // These tests run the real main on a simulated machine.
+import file_details
 import server/scenarios {
-  CommandResult, check_all_or_nothing, check_concurrent, read_file_bytes, run_command, write_file,
+  CommandResult, check_all_or_nothing, check_concurrent, main_host, read_file_bytes, run_command,
+  write_file,
 }
 import ./voices { vowel }
 
@@ -45,7 +47,7 @@ test "build writes a bank, and reports on each fragment" with scenarios {
 
 test "a build that's refused leaves the old bank alone" with scenarios {
   with_recordings(() => {
-    write_file("bank", "old")
+    write_file("bank", "EKI1 old")
     write_file("pause.txt", "Wait a moment.")
     record("fast.wav", [0], rate: 16000)
     expect run_command("build です.wav pause.txt -o bank")
@@ -54,12 +56,13 @@ test "a build that's refused leaves the old bank alone" with scenarios {
       == refused("fast.wav is at 16000 Hz, but pause.wav is at 8000 Hz")
     expect run_command("build pause.wav pause.txt -o bank")
       == refused("pause.wav and pause.txt would both be called pause")
-    expect run_command("build pause.wav -o ./pause.wav")
-      == refused("pause.wav: the output would overwrite this input")
+    expect run_command("build pause.wav -o ./pause.wav") == not_replaced("./pause.wav")
+    expect run_command("build bank -o ./bank")
+      == refused("bank: the output would overwrite this input")
     expect run_command("build pause.wav x -o bank")
       == CommandResult { exit_code: 2, stderr: "ekiphrase: \"x\": no such file or folder\n" }
     expect run_command("build -o bank").exit_code == 2
-    expect contents("bank") == "old".bytes
+    expect contents("bank") == "EKI1 old".bytes
   })
 }
 
@@ -89,6 +92,16 @@ test "build replaces just the files that are empty or begin as a bank" (rest: Li
   })
 }
 
+test "a file that can't be read is left alone, since it may not be a bank" with scenarios {
+  with_recordings(() => {
+    write_file("out", "EKI1 old")
+    main_host().run_function(() => file_details.chmod("out", 0o200))
+    expect run_command("build pause.wav -o out")
+      == CommandResult { exit_code: 2, stderr: "ekiphrase: \"out\": access is denied\n" }
+    expect contents("out") == "EKI1 old".bytes
+  })
+}
+
 test "a recording whose header counts only its first block is refused" with scenarios {
   with_recordings(() => {
     record("first.wav", vowel(50, 9000.0))
@@ -110,7 +123,7 @@ test "two spellings of one name can't both be in a bank" with scenarios {
 
 test "whatever fails, the bank is the old one or the new one" with scenarios {
   with_recordings(() => {
-    write_file("bank", "old")
+    write_file("bank", "EKI1 old")
     check_all_or_nothing("build pause.wav -o bank")
   })
 }

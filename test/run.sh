@@ -24,6 +24,33 @@ code=0
 # A bank that's sent down a pipe has no report mixed into it.
 "$PROGRAM" build recordings/*.wav -o /dev/stdout | cmp - line.bank
 
+# A recording isn't written over by way of a link, or of a descriptor that the shell has opened.
+cp recordings/desu.wav take.wav
+ln -s take.wav link.bank
+for out in take.wav link.bank /dev/stdout /dev/fd/3; do
+  code=0
+  "$PROGRAM" build recordings/shinjuku.wav -o "$out" 1<> take.wav 3<> take.wav 2> err || code=$?
+  cmp take.wav recordings/desu.wav
+  [ "$code" = 1 ]
+  [ "$(cat err)" = "ekiphrase: $out: it isn't a phrase bank, so it won't be replaced" ]
+done
+
+# A device, and a file that the shell has just emptied, have nothing to lose.
+"$PROGRAM" build recordings/*.wav -o /dev/null | cmp - report
+"$PROGRAM" build recordings/*.wav -o /dev/stdout > redirected.bank
+cmp redirected.bank line.bank
+
+# A take that's saved under the bank's name while the build is under way is spared too. Opening the
+# pipe waits until the build is reading from it.
+mkfifo slow.wav
+timeout 60 sh -c '{ cp take.wav late.wav; cat take.wav; } > slow.wav' &
+code=0
+"$PROGRAM" build slow.wav -o late.wav 2> err || code=$?
+wait $!
+cmp late.wav take.wav
+[ "$code" = 1 ]
+[ "$(cat err)" = "ekiphrase: late.wav: it isn't a phrase bank, so it won't be replaced" ]
+
 # An announcement isn't added to its own bank, however standard output is spelled.
 for out in /dev/stdout -; do
   cp line.bank own.bank
