@@ -52,6 +52,12 @@ def squared_error(played, recording):
     return sum((level - sample) ** 2 for level, sample in zip(played, recording))
 
 
+def largest_jump_after(voice_size, played):
+    """The most that the level moves at once, from the voice's last sample to silence."""
+    ending = ([0] + played + [0])[voice_size:]
+    return max(abs(second - first) for first, second in zip(ending, ending[1:]))
+
+
 def read_bank(file):
     assert file[:8] == b"EKI1" + voice.RATE.to_bytes(4, "little")
     assert file[-4:] == zlib.crc32(file[:-4]).to_bytes(4, "little")
@@ -101,6 +107,7 @@ recordings = {
 # These stop all through a word, so their tails start from many levels and steps.
 word = voice.speak("chiba")
 cuts = {f"cut-{end}": word[end - 200:end] for end in range(200, len(word), 29)}
+cuts["last-vowel"] = recordings["mamonaku"][:12155]
 everything = recordings | cuts
 for name, recording in everything.items():
     voice.save(f"{name}.wav", recording)
@@ -119,6 +126,10 @@ for name, recording in everything.items():
 
 # A word that has faded out isn't followed by anything that could be heard.
 assert max(map(abs, alone["mamonaku"][len(recordings["mamonaku"]):]), default=0) < 100
+
+# A take that's cut off doesn't click. It falls no faster than from full scale to silence in 5 ms.
+jump = largest_jump_after(len(cuts["last-vowel"]), alone["last-vowel"])
+assert jump <= 32768 / (voice.RATE * 0.005), jump
 
 # Every fragment comes after every other.
 names = [name for first in recordings for second in recordings for name in (first, second)]
