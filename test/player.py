@@ -52,10 +52,8 @@ def squared_error(played, recording):
     return sum((level - sample) ** 2 for level, sample in zip(played, recording))
 
 
-def largest_jump_after(voice_size, played):
-    """The most that the level moves at once, from the voice's last sample to silence."""
-    ending = ([0] + played + [0])[voice_size:]
-    return max(abs(second - first) for first, second in zip(ending, ending[1:]))
+def largest_jump(levels):
+    return max(abs(second - first) for first, second in zip(levels, levels[1:]))
 
 
 def read_bank(file):
@@ -108,7 +106,11 @@ recordings = {
 word = voice.speak("chiba")
 cuts = {f"cut-{end}": word[end - 200:end] for end in range(200, len(word), 29)}
 cuts["last-vowel"] = recordings["mamonaku"][:12155]
-everything = recordings | cuts
+# These never come near silence, and some are too short to fade fully in.
+offsets = {
+    f"offset-{at}": [noise.randint(-32768, 32767)] * noise.randint(1, 400) for at in range(100)
+}
+everything = recordings | cuts | offsets
 for name, recording in everything.items():
     voice.save(f"{name}.wav", recording)
 run("build", *(f"{name}.wav" for name in everything), "-o", "bank")
@@ -127,9 +129,11 @@ for name, recording in everything.items():
 # A word that has faded out isn't followed by anything that could be heard.
 assert max(map(abs, alone["mamonaku"][len(recordings["mamonaku"]):]), default=0) < 100
 
-# A take that's cut off doesn't click. It falls no faster than from full scale to silence in 5 ms.
-jump = largest_jump_after(len(cuts["last-vowel"]), alone["last-vowel"])
-assert jump <= 32768 / (voice.RATE * 0.005), jump
+# No take clicks at a join, wherever it's cut. After its voice it falls no faster than from full
+# scale to silence in 5 ms.
+for name, recording in (cuts | offsets).items():
+    jump = largest_jump(alone[name][len(recording) - 1:] + [0])
+    assert jump <= 32768 / (voice.RATE * 0.005), (name, jump)
 
 # Every fragment comes after every other.
 names = [name for first in recordings for second in recordings for name in (first, second)]
