@@ -1,7 +1,6 @@
 # Notes
 
 ## Open questions
-- Should a recording that doesn't end in silence be faded out or refused? It's coded as it is, so one that's cut off while loud, or has a DC offset, falls to silence within 54 samples. That may be heard as a click, whatever follows it.
 - Should file names in Shift JIS be converted? They're kept apart as bytes, so `list` can't show them, and `say` finds them only by the same bytes.
 
 ## Rules that always hold
@@ -12,9 +11,11 @@
 5. An announcement is just the fragments asked for, in order. If any is missing, nothing is written.
 6. A bank gives back what was put in it, and a damaged one is refused, not played.
 7. `build` never replaces a file that holds anything but a bank.
+8. Every fragment is the chosen coding of its faded recording. The fade makes no sample louder, and changes none that's 5 ms or more from both ends.
 
 ## Other rules
 - Recordings are WAV files of mono 16-bit PCM, all at one sample rate. Others are refused, not converted.
+- The fade's length F is the sample rate divided by 200, rounded down, and at least 1. A sample's distance D is the number of samples before it or after it, whichever is smaller. If D is less than F, the sample is multiplied by D, divided by F and rounded toward zero, however short the recording is.
 - Names are compared in Unicode's form NFC, and case matters. Two recordings with the same name are refused.
 - Names in a bank from another program have to be in NFC, or `say` won't find them.
 - `build` replaces the whole bank, and writes nothing if any recording is refused.

@@ -8,22 +8,23 @@ Build it with `stet build -o tmp/ekiphrase`. If you have no recordings, test/voi
     $ python3 test/voice.py tmp/voice mamonaku shinjuku desu
     $ tmp/ekiphrase build tmp/voice/*.wav -o tmp/line.bank
     fragment  samples  tail   greedy  searched  used
-    desu         6240    16  15.5 dB   24.0 dB  searched
-    mamonaku    12640    16  15.5 dB   21.5 dB  searched
-    shinjuku    11040    16  22.2 dB   26.5 dB  searched
+    desu         6240     4  15.2 dB   24.0 dB  searched
+    mamonaku    12640     4  16.4 dB   21.5 dB  searched
+    shinjuku    11040     4  22.3 dB   26.5 dB  searched
     $ tmp/ekiphrase list tmp/line.bank
     fragment  seconds  bytes
-    desu        0.391   1564
-    mamonaku    0.791   3164
-    shinjuku    0.691   2764
+    desu        0.390   1561
+    mamonaku    0.790   3161
+    shinjuku    0.690   2761
     3 fragments at 16000 Hz
     $ tmp/ekiphrase say tmp/line.bank mamonaku shinjuku desu -o tmp/arrival.wav
     $ tmp/ekiphrase say tmp/line.bank mamonaku shibuya desu -o tmp/arrival.wav
     ekiphrase: missing from tmp/line.bank: shibuya
 
-- Recordings are mono 16-bit WAV files at one sample rate. Each is named after its file, so 新宿.wav is 新宿. Leave 20 samples of silence before a voice, since the decoder needs about that long to get loud. For a pause, record silence.
+- Recordings are mono 16-bit WAV files at one sample rate. Each is named after its file, so 新宿.wav is 新宿. For a pause, record silence.
+- `build` fades each recording in and out over 5 ms before coding it, so a take that's cut close doesn't click. The files aren't changed. To keep a voice's very start and end, leave 5 ms of silence around it.
 - The decoder follows high frequencies poorly, so record at a high rate. One bright voice came out 5 dB above the noise at 8 kHz, 11 dB when resampled to 16 kHz, and 22 dB at 48 kHz.
-- `build` shows each coding's signal-to-noise ratio, tail included. The searched one is used if it's no worse than the greedy one, both with the tail and without.
+- `build` shows each coding's signal-to-noise ratio against the faded recording, tail included. The searched one is used if it's no worse than the greedy one, both with the tail and without.
 - `build` only replaces a bank or an empty file, so forgetting the bank's name after `-o` can't cost you a recording.
 - `say --codes` writes the joined codes for a player, in place of a WAV file, and `-o -` writes to standard output.
 - The exit code is 1 if an announcement, a recording or a bank is refused, and 2 for a wrong command line or a file that can't be read or written.
@@ -49,12 +50,13 @@ The bank's layout is at the top of src/bank.stet.
 The proofs join up, from the samples that `build` reads to the announcement that `say` makes.
 
 Coding
+- The fade follows the rule in NOTES.md, and keeps a recording's length. The first and last samples become 0, none gets louder, and none changes that's 5 ms or more from both ends.
 - A decoder that starts any fragment at rest ends it at rest. For a fragment that's read from a bank, this is checked each time the bank is loaded.
 - A tail can be found after any voice, and adds at most 54 samples (3.4 ms at 16 kHz). It goes no further from silence than the voice's last level or the smallest move the decoder could make there, whichever is larger. Both limits hold for the coding that's chosen.
-- The chosen coding covers the whole recording, and its squared error is no more than the greedy coding's, with the tail and without. It's the searched coding whenever that meets this standard. The greedy coder always takes a code that lands nearest the sample.
+- The chosen coding covers the whole faded recording, and its squared error is no more than the greedy coding's, with the tail and without. It's the searched coding whenever that meets this standard. The greedy coder always takes a code that lands nearest the sample.
 
 Banks
-- The bank that `build` saves has each recording's chosen coding under that recording's name, at the recordings' rate, and nothing else. It saves nothing if any recording is refused.
+- The bank that `build` saves has each faded recording's chosen coding under that recording's name, at the recordings' rate, and nothing else. It saves nothing if any recording is refused.
 - Just before it saves, `build` has seen that there's no ordinary file to replace, or that the file is empty or begins with a bank's four opening bytes.
 - A recording whose file has an extension is named after that file, without its folder or its last extension, in Unicode's form NFC.
 - A bank's file gives back the rate, the names and the codes that were put in it, in order.
@@ -78,6 +80,7 @@ No bank or announcement is written until the system has said that it isn't going
 ## What's only tested
 - That the decoder is the one described above. test/player.py compares it with a player of its own, for every code at every step, and checks built banks, their tails and announcements with that player.
 - That the search finds good codes, on synthetic voices only. It doesn't promise the best coding there is. It's compared with the greedy coder and with a plain version, also on words that span several of its windows, where the seams may add no more than 3% to the error.
+- That the fade is enough to stop a click. On a word that's cut at many places, and on DC offsets, the level after the voice falls no faster than from full scale to silence in 5 ms.
 - The command line, names, messages and reports, and that an announcement's file gets the bytes that were made for it.
 - That `build` accepts good recordings, with other WAV headers too, and refuses those that are truncated, unfinished or in another format. An unfinished one gets through if the samples that its header doesn't count are all zero, or happen to spell a chunk or a tag.
 - That `build` does replace an old bank or an empty file, and writes to devices.

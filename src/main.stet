@@ -6,6 +6,7 @@ import system
 import ./announcement
 import ./bank { Bank }
 import ./coder
+import ./fade
 import ./fragment { Fragment }
 import ./names
 import ./report
@@ -66,24 +67,27 @@ fn refuse_to_replace_non_bank(out: cli.File) {
   fail Refusal { message: "{out.text()}: it isn't a phrase bank, so it won't be replaced" }
 }
 
-// The file was read, and held a recording at this rate whose chosen coding is the fragment.
+// The file was read, and held a recording at this rate. The fragment is the chosen coding of that
+// recording, once it's faded.
 spec fn was_coded(file: cli.File, rate: Int, fragment: Fragment) -> Bool {
   any io.read(path, _) returned contents {
     path == file.path()
-      and wav.decode(contents) returns audio
-      and audio.rate == rate
-      and coder.encode(audio.samples) returns _
-      and coder.encode(audio.samples).fragment == fragment
+      and wav.decode(contents) returns recording
+      and recording.rate == rate
+      and fade.faded(recording) returns _
+      and coder.encode(fade.faded(recording).samples) returns _
+      and coder.encode(fade.faded(recording).samples).fragment == fragment
   }
 }
 
 fn code_file(name: Str, file: cli.File) -> CodedFile {
   claim if succeeds { was_coded(file, result.rate, result.fragment) }
 
-  audio = wav.decode(io.read(file.path())) catch wav.Problem(problem) {
+  recording = wav.decode(io.read(file.path())) catch wav.Problem(problem) {
     fail Refusal { message: "{file.text()}: {problem.message}" }
   }
 
+  audio = fade.faded(recording)
   coding = coder.encode(audio.samples)
   row = report.coding_row(name, audio.samples, coding)
   CodedFile { rate: audio.rate, fragment: coding.fragment, row }
@@ -133,7 +137,7 @@ fn save_bank(out: cli.File, built: Bank) {
 }
 
 fn build(files: Recordings, options: Build) {
-  // The bank has each recording's chosen coding, under that recording's name, and nothing else.
+  // The bank has each faded recording's chosen coding, under its name, and nothing else.
   claim before save_bank(out, built) {
     out == options.out
       and built.fragments.size == files.size

@@ -4,10 +4,14 @@ import server/scenarios {
   CommandResult, check_all_or_nothing, check_concurrent, main_host, read_file_bytes, run_command,
   write_file,
 }
-import ./voices { vowel }
+import ./voices { cut_tone, padded_tone, vowel }
 
 fn record(path: Str, samples: List<i16>, rate: wav.SampleRate = 8000) {
   write_file(path, wav.encode(wav.Audio { rate, samples }))
+}
+
+fn fragment_of(samples: List<i16>) -> Fragment {
+  coder.encode(fade.faded(wav.Audio { rate: 8000, samples }).samples).fragment
 }
 
 fn contents(path: Str) -> List<u8> { read_file_bytes(path) else panic("{path} is missing") }
@@ -27,21 +31,94 @@ fn with_recordings(scene: fn()) {
 
 test "build writes a bank, and reports on each fragment" with scenarios {
   with_recordings(() => {
-    record("ramp.wav", [2, 8, 18, 36])
+    record("ramp.wav", [0, 80, 320, 0])
     expect run_command("build 新宿.wav pause.wav ramp.wav -o bank") == CommandResult {
       stdout: """
         fragment  samples  tail  greedy  searched  used
-        新宿          150    22  4.0 dB    6.3 dB  searched
+        新宿          150    18  6.9 dB   17.0 dB  searched
         pause          80     0   exact     exact  searched
-        ramp            4     8  4.7 dB    7.3 dB  greedy
+        ramp            4     8  0.7 dB    5.8 dB  greedy
 
         """,
     }
 
     saved = bank.decode(contents("bank"))
     expect saved.rate == 8000 and saved.fragments.keys() == ["新宿", "pause", "ramp"]
-    expect saved.fragments["新宿"] == coder.encode(vowel(150, 9000.0)).fragment
-    expect saved.fragments["ramp"].play()[..4] == [2, 8, 18, 36]
+    expect saved.fragments["新宿"] == fragment_of(vowel(150, 9000.0))
+    expect saved.fragments["ramp"].play()[..4] == [0, 2, 8, -2]
+  })
+}
+
+test "both codings are measured against the faded recording" with scenarios {
+  scenarios.run(main, autostart: false, () => {
+    record("cut.wav", cut_tone, rate: 10000)
+    record("offset.wav", List.filled(300, i16(8224)), rate: 10000)
+    original = contents("cut.wav")
+    expect run_command("build -o cut.wav offset.wav") == not_replaced("cut.wav")
+    expect run_command("build cut.wav offset.wav -o line.bank") == CommandResult {
+      stdout: """
+        fragment  samples  tail   greedy  searched  used
+        cut           300    20  19.2 dB   28.6 dB  searched
+        offset        300    20  32.0 dB   37.0 dB  searched
+
+        """,
+    }
+
+    expect run_command("build cut.wav -o line.bank") == CommandResult {
+      stdout: """
+        fragment  samples  tail   greedy  searched  used
+        cut           300    20  19.2 dB   28.6 dB  searched
+
+        """,
+    }
+
+    expect run_command("list line.bank") == CommandResult {
+      stdout: """
+        fragment  seconds  bytes
+        cut         0.032     80
+        1 fragment at 10000 Hz
+
+        """,
+    }
+
+    expect contents("cut.wav") == original
+  })
+}
+
+test "recordings that are too short for two fades are coded too" with scenarios {
+  scenarios.run(main, autostart: false, () => {
+    record("short.wav", List.filled(41, i16(16705)), rate: 10000)
+    record("two.wav", [16705, 16705], rate: 10000)
+    record("none.wav", [], rate: 10000)
+    write_file("empty.bank", "")
+    expect run_command("build short.wav two.wav none.wav -o empty.bank") == CommandResult {
+      stdout: """
+        fragment  samples  tail   greedy  searched  used
+        short          41    19  12.4 dB   14.6 dB  searched
+        two             2     2    exact     exact  searched
+        none            0     0    exact     exact  searched
+
+        """,
+    }
+  })
+}
+
+test "a recording with 5 ms of silence at each end is coded as it is" with scenarios {
+  scenarios.run(main, autostart: false, () => {
+    record("padded.wav", padded_tone(), rate: 10000)
+    write_file("notes.bank", "EKI")
+    write_file("broken.bank", "EKI1 and then damage")
+    expect run_command("build padded.wav -o notes.bank") == not_replaced("notes.bank")
+    expect run_command("build padded.wav -o broken.bank") == CommandResult {
+      stdout: """
+        fragment  samples  tail   greedy  searched  used
+        padded        300     0  19.1 dB   31.6 dB  searched
+
+        """,
+    }
+
+    expect bank.decode(contents("broken.bank")).fragments["padded"]
+      == coder.encode(padded_tone()).fragment
   })
 }
 
@@ -144,7 +221,7 @@ fn said(words: Str) -> List<i16> {
 
 test "an announcement is its fragments, each as it sounds alone" with scenarios {
   with_bank(() => {
-    expect said("です") == coder.encode(vowel(75, 500.0)).fragment.play()
+    expect said("です") == fragment_of(vowel(75, 500.0)).play()
     expect said("新宿 pause 新宿 です")
       == said("新宿") + said("pause") + said("新宿") + said("です")
   })
@@ -201,8 +278,8 @@ test "list shows each fragment's length" with scenarios {
     expect run_command("list bank") == CommandResult {
       stdout: """
         fragment  seconds  bytes
-        新宿        0.021     43
-        です        0.011     23
+        新宿        0.021     42
+        です        0.011     21
         pause       0.010     20
         3 fragments at 8000 Hz
 

@@ -27,3 +27,37 @@ pub fn word(size: Size, seed: Int) -> List<i16> {
 
   samples[..size]
 }
+
+// A tone that's cut off while it's loud.
+pub const cut_tone: List<i16> = [
+  0, 0, 0, 0, 0, 0, 0, 0, 0, 0, 0, 0, 0, 0, 0, 0, 0, 0, 0, 0, 0, 70, 782, 1600, 2865, 4394, 6248,
+  7966, 9853, 11824, 13416, 14935, 16189, 17248, 17690, 18000, 17786, 17187, 16227, 14951, 13412,
+  11552, 9830, 7944, 5976, 4391, 2881, 1640, 594, 39, 1, 103, 845, 1818, 3106, 4654, 6264, 8245,
+  10003, 11840, 13674, 15174, 16404, 17180, 17719, 17997, 17752, 16995, 16136, 14708, 13152, 11535,
+  9552, 7794, 5961, 4134, 2643, 1554, 535, 12, 5, 266, 782, 1910, 3094, 4659, 6409, 8268, 10281,
+  12110, 13674, 15155, 16489, 17237, 17745, 17992, 17716, 16928, 15915, 14592, 13146, 11390, 9529,
+  7516, 5691, 4134, 2663, 1342, 608, 114, 11, 304, 850, 1876, 3338, 4921, 6683, 8547, 10303, 12124,
+  13930, 15391, 16444, 17419, 17769, 17984, 17677, 16988, 15948, 14603, 12883, 11116, 9249, 7495,
+  5678, 3879, 2428, 1388, 554, 92, 20, 344, 1047, 2101, 3329, 4929, 6702, 8570, 10580, 12392, 13927,
+  15369, 16652, 17472, 17791, 17974, 17507, 16917, 15723, 14355, 12875, 11097, 9226, 7218, 5410,
+  3882, 2323, 1308, 375, 71, 32, 258, 1119, 2071, 3449, 5193, 6977, 8722, 10601, 12404, 14180,
+  15472, 16731, 17522, 17938, 17962, 17463, 16716, 15624, 14363, 12610, 10821, 9075, 7197, 5399,
+  3630, 2348, 1103, 326, 54, 46, 303, 1066, 2171, 3698, 5203, 6997, 9001, 10877, 12671, 14175,
+  15702, 16679, 17441, 17954, 17946, 17417, 16640, 15650, 14112, 12600, 10801, 8796, 6921, 5132,
+  3636, 2119, 1027, 280, 38, 62, 351, 1142, 2401, 3693, 5470, 7273, 9024, 11025, 12808, 14424,
+  15674, 16753, 17486, 17968, 17929, 17496, 16691, 15420, 14117, 12333, 10525, 8772, 6774, 5123,
+  3387, 2148, 1082, 364, 26, 81, 529, 1349, 2377, 3946, 5481, 7294, 9303, 11044, 12817, 14416,
+  15901, 16953, 17529, 17980, 17780, 17445, 16483, 15443, 13863, 12320, 10504, 8493, 6755, 4987,
+  3396, 2051, 884, 323, 15, 103, 581, 1301, 2610, 3944, 5750, 7443, 9327, 11318, 13080,
+]
+
+const swell: List<i16> = [
+  0, 74, 294, 526, 1146, 1629, 2345, 3148, 4146, 4933, 6000, 6939, 7726, 8724, 9527, 10243, 10854,
+  11346, 11578, 11798, 11872, 11798, 11578, 11346, 10854, 10243, 9527, 8724, 7726, 6939, 6000, 4933,
+  4146, 3148, 2345, 1629, 1146, 526, 294, 74,
+]
+
+// A tone with 50 samples of silence at each end.
+pub fn padded_tone() -> List<i16> {
+  List.filled_by(300, at => if 50 <= at < 250 { swell[(at - 50) % swell.size] } else { 0 })
+}

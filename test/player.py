@@ -1,5 +1,5 @@
 #!/usr/bin/env python3
-"""Checks the built program against a player and a greedy coder that follow README.md."""
+"""Checks the built program against a player, a fade and a greedy coder that follow README.md."""
 
 import array
 import io
@@ -39,6 +39,12 @@ def states(packed):
 
 def play(packed):
     return [level for level, _ in states(packed)[1:]]
+
+
+def faded(recording):
+    length = voice.RATE // 200
+    distances = (min(at, len(recording) - 1 - at) for at in range(len(recording)))
+    return [int(sample * min(d, length) / length) for sample, d in zip(recording, distances)]
 
 
 def play_greedily(recording):
@@ -102,7 +108,7 @@ recordings = {
     "click": [32767],
     "empty": [],
 }
-# These stop all through a word, so their tails start from many levels and steps.
+# These stop all through a word, so they're cut off at many levels and slopes.
 word = voice.speak("chiba")
 cuts = {f"cut-{end}": word[end - 200:end] for end in range(200, len(word), 29)}
 cuts["last-vowel"] = recordings["mamonaku"][:12155]
@@ -123,8 +129,9 @@ for name, recording in everything.items():
     last_level, last_step = states(fragments[name])[len(recording)]
     limit = max(abs(last_level), SMALL_MOVES[last_step])
     assert all(abs(level) <= limit for level in alone[name][len(recording):]), name
-    greedy_error = squared_error(play_greedily(recording), recording)
-    assert squared_error(alone[name], recording) <= greedy_error, name
+    target = faded(recording)
+    greedy_error = squared_error(play_greedily(target), target)
+    assert squared_error(alone[name], target) <= greedy_error, name
 
 # A word that has faded out isn't followed by anything that could be heard.
 assert max(map(abs, alone["mamonaku"][len(recordings["mamonaku"]):]), default=0) < 100
