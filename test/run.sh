@@ -61,6 +61,16 @@ for out in /dev/stdout -; do
   [ "$(cat err)" = "ekiphrase: own.bank: the output would overwrite this input" ]
 done
 
+# A name in Shift JIS is refused, since nobody could ask for it. This one is 新宿.
+shinjuku=$(printf '\220V\217h.wav')
+cp recordings/shinjuku.wav "$shinjuku"
+code=0
+"$PROGRAM" build recordings/desu.wav "$shinjuku" -o refused.bank > report 2> err || code=$?
+[ "$code" = 1 ]
+[ "$(cat err)" = "ekiphrase: \x{90}V\x{8f}h.wav: its name isn't UTF-8, so rename it in UTF-8" ]
+[ ! -e refused.bank ]
+[ ! -s report ]
+
 # Names in Shift JIS aren't UTF-8, and still mustn't be taken for one another.
 cp recordings/shinjuku.wav "$(printf '\220V.wav')"
 "$PROGRAM" build "$(printf '\220V.wav')" -o legacy.bank > report
