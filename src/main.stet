@@ -147,6 +147,13 @@ fn build(files: Recordings, options: Build) {
       }
   }
 
+  // Every name stands for bytes that are UTF-8, so it can be typed.
+  claim before save_bank(_, built) {
+    every entry in built.fragments.entry_list() {
+      system.raw_name_bytes(entry.key).utf8() is not none
+    }
+  }
+
   // The bank never replaces one of the recordings.
   claim before save_bank(out, _) {
     every file in files { io.is_same_file(file.path(), out.path()) returned false }

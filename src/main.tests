@@ -198,6 +198,39 @@ test "two spellings of one name can't both be in a bank" with scenarios {
   })
 }
 
+// Whole characters, parts of them, Shift JIS, a surrogate, an overlong slash, and a private-use
+// character that's also how the system escapes a byte.
+const name_pieces: List<List<u8>> = [
+  ['a'],
+  [0xE6, 0x96, 0xB0],
+  [0xEF, 0xBF, 0xBD],
+  [0xE6, 0x96],
+  [0xB0],
+  [0x90, 'V'],
+  [0xED, 0xA0, 0x80],
+  [0xC0, 0xAF],
+  [0xF4, 0x8F, 0xBA, 0x90],
+]
+
+test "a recording is refused just when its fragment's name isn't UTF-8" with scenarios {
+  spelling = name_pieces[each(0..name_pieces.size)] + name_pieces[each(0..name_pieces.size)]
+  name = system.decode_file_name(spelling)
+  elsewhere = each("wav", system.decode_file_name([0x90, 'V']))
+  path = "{elsewhere}/{name}.{elsewhere}"
+  scenarios.run(main, autostart: false, () => {
+    record(path, [0])
+    outcome = run_command("build {path} -o bank")
+    if spelling.utf8() is not none {
+      expect outcome.exit_code == 0
+        and run_command("say bank {name} -o out.wav") == CommandResult {}
+    } else {
+      expect outcome
+        == refused("{system.unquoted_line(path)}: its name isn't UTF-8, so rename it in UTF-8")
+      expect read_file_bytes("bank") is none
+    }
+  })
+}
+
 test "whatever fails, the bank is the old one or the new one" with scenarios {
   with_recordings(() => {
     write_file("bank", "EKI1 old")
