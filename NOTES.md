@@ -1,7 +1,7 @@
 # Notes
 
 ## Open questions
-- Should file names in Shift JIS be converted? They're kept apart as bytes, so `list` can't show them, and `say` finds them only by the same bytes.
+None.
 
 ## Rules that always hold
 1. Every fragment begins and ends with the decoder at rest.
@@ -17,6 +17,7 @@
 - Recordings are WAV files of mono 16-bit PCM, all at one sample rate. Others are refused, not converted.
 - The fade's length F is the sample rate divided by 200, rounded down, and at least 1. A sample's distance D is the number of samples before it or after it, whichever is smaller. If D is less than F, the sample is multiplied by D, divided by F and rounded toward zero, however short the recording is.
 - Names are compared in Unicode's form NFC, and case matters. Two recordings with the same name are refused.
+- A recording is refused if its fragment's name isn't valid UTF-8. No encoding is guessed, and the folders and the extension don't matter. In an older bank, `say` still finds such a name by the same bytes.
 - Names in a bank from another program have to be in NFC, or `say` won't find them.
 - `build` replaces the whole bank, and writes nothing if any recording is refused.
 - `build` replaces an ordinary file only if it's empty or begins with `EKI1`, however damaged the rest is. Any other is refused as not a phrase bank, even if it's also an input, or is reached by a link or by `/dev/stdout`. One that has bytes but can't be read is left alone, with exit code 2. `say` makes no such check.

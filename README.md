@@ -21,7 +21,7 @@ Build it with `stet build -o tmp/ekiphrase`. If you have no recordings, test/voi
     $ tmp/ekiphrase say tmp/line.bank mamonaku shibuya desu -o tmp/arrival.wav
     ekiphrase: missing from tmp/line.bank: shibuya
 
-- Recordings are mono 16-bit WAV files at one sample rate. Each is named after its file, so 新宿.wav is 新宿. For a pause, record silence.
+- Recordings are mono 16-bit WAV files at one sample rate. Each is named after its file, so 新宿.wav is 新宿. That name has to be in UTF-8. For a pause, record silence.
 - `build` fades each recording in and out over 5 ms before coding it, so a take that's cut close doesn't click. The files aren't changed. To keep a voice's very start and end, leave 5 ms of silence around it.
 - The decoder follows high frequencies poorly, so record at a high rate. One bright voice came out 5 dB above the noise at 8 kHz, 11 dB when resampled to 16 kHz, and 22 dB at 48 kHz.
 - `build` shows each coding's signal-to-noise ratio against the faded recording, tail included. The searched one is used if it's no worse than the greedy one, both with the tail and without.
@@ -59,6 +59,7 @@ Banks
 - The bank that `build` saves has each faded recording's chosen coding under that recording's name, at the recordings' rate, and nothing else. It saves nothing if any recording is refused.
 - Just before it saves, `build` has seen that there's no ordinary file to replace, or that the file is empty or begins with a bank's four opening bytes.
 - A recording whose file has an extension is named after that file, without its folder or its last extension, in Unicode's form NFC.
+- No bank is saved with a name that isn't UTF-8.
 - A bank's file gives back the rate, the names and the codes that were put in it, in order.
 - A file is refused unless it ends with the CRC-32 of the rest, so a bank with any one byte changed is refused.
 

@@ -96,13 +96,19 @@ fn code_file(name: Str, file: cli.File) -> CodedFile {
 fn name_files(files: [cli.File]) -> Map<Text, cli.File> {
   claim if succeeds {
     result.size == files.size and every at, entry in result.entry_list() {
-      entry.value == files[at] and entry.key == names.from_path(files[at].text())
+      entry.value == files[at]
+        and entry.key == names.from_path(files[at].text())
+        and names.is_utf8(entry.key)
     }
   }
 
   var named = Map<Text, cli.File>()
   for file in files {
     name = names.from_path(file.text())
+    if not names.is_utf8(name) {
+      fail Refusal { message: "{file.text()}: its name isn't UTF-8, so rename it in UTF-8" }
+    }
+
     if named.get(name) is some(earlier) {
       fail Refusal { message: "{earlier.text()} and {file.text()} would both be called {name}" }
     }

@@ -1,4 +1,5 @@
 // What fragments are called.
+import system
 import unicode
 
 // A kana such as じ may be one character, or し and a voicing mark. File names and keyboards
@@ -11,6 +12,9 @@ pub fn all_normalized(names: [Text]) -> List<Text> {
 
   names.map(name => normalized(name))
 }
+
+// A name from the command line is always valid text, because any other bytes in it are escaped.
+pub fn is_utf8(name: Str) -> Bool { system.raw_name_bytes(name).utf8() is not none }
 
 // The path is a folder, if any, then a name from `start` to `dot`, and then one extension.
 pub spec fn has_name_at(path: [u8], start: Int, dot: Int) -> Bool {

@@ -166,3 +166,10 @@ while len(tried) < 4 * len(SMALL_MOVES) or state != REST or len(codes) % 4:
 packed = bytes(sum(codes[at + i] << 2 * i for i in range(4)) for at in range(0, len(codes), 4))
 pathlib.Path("wander.bank").write_bytes(write_bank("wander", packed))
 assert listen("wander.bank", "wander") == play(packed)
+
+# An older bank may have a name in Shift JIS, with its bad bytes escaped. It still plays, and isn't
+# taken for another.
+pathlib.Path("legacy.bank").write_bytes(write_bank("\U0010fe90V", packed))
+assert listen("legacy.bank", b"\x90V") == play(packed)
+other = [os.environ["PROGRAM"], "say", "legacy.bank", b"\x91V", "-o", "-"]
+assert subprocess.run(other, capture_output=True).returncode == 1

@@ -70,11 +70,3 @@ code=0
 [ "$(cat err)" = "ekiphrase: \x{90}V\x{8f}h.wav: its name isn't UTF-8, so rename it in UTF-8" ]
 [ ! -e refused.bank ]
 [ ! -s report ]
-
-# Names in Shift JIS aren't UTF-8, and still mustn't be taken for one another.
-cp recordings/shinjuku.wav "$(printf '\220V.wav')"
-"$PROGRAM" build "$(printf '\220V.wav')" -o legacy.bank > report
-"$PROGRAM" say legacy.bank "$(printf '\220V')" -o legacy.wav
-code=0
-"$PROGRAM" say legacy.bank "$(printf '\221V')" -o legacy.wav 2> err || code=$?
-[ "$code" = 1 ]
