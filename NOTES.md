@@ -1,17 +1,24 @@
 # Notes
 
 ## Open questions
-None.
+The ticket for `timetable` leaves these open. Each says what the program does today.
+- Is a wording with nothing after its colon malformed, or only bad for the rows that use it? It's malformed.
+- May there be spaces inside braces, as in `{ platform }` or `{train name}`? No. They separate words there too, so that's malformed.
+- Should a run that can't write a file take back the others? It leaves them, prints no rows and exits with 2, so the folder has to be emptied before the next run.
 
 ## Rules that always hold
 1. Every fragment begins and ends with the decoder at rest.
 2. A fragment sounds exactly the same whatever is played before it.
 3. The tail is short, and no louder than the level or the step that the voice ended on.
 4. The searched coding is used only when its error is no worse than the greedy one's, both over the recording alone and with the tail counted against silence. Error is the sum of the squared differences.
-5. An announcement is just the fragments asked for, in order. If any is missing, nothing is written.
+5. An announcement is just the fragments and pauses asked for, in order. If any fragment is missing, nothing is written.
 6. A bank gives back what was put in it, and a damaged one is refused, not played.
 7. `build` never replaces a file that holds anything but a bank.
 8. Every fragment is the chosen coding of its faded recording. The fade makes no sample louder, and changes none that's 5 ms or more from both ends.
+9. A pause is pure silence, and changes no fragment's sound.
+10. Each file that `timetable` writes is byte for byte what `say` makes of the words printed for it.
+11. If any row of a timetable is bad, nothing is written.
+12. `timetable` never replaces a file.
 
 ## Other rules
 - Recordings are WAV files of mono 16-bit PCM, all at one sample rate. Others are refused, not converted.
@@ -26,3 +33,12 @@ None.
 - A refused announcement names every fragment that's missing.
 - An empty recording makes an empty fragment. But a WAV file that declares no samples is refused if it isn't the size that its header gives, since that's what an interrupted recorder leaves.
 - A WAV file is refused if more sound could follow the samples that its header counts. Only whole chunks of other kinds may follow them, and then zeros or an ID3v1 tag.
+- A pause of N milliseconds is N × rate / 4000 zero bytes, rounded up. A word such as `+0`, `+05` or `+60001` isn't a pause, so it's missing unless the bank has it.
+- In wordings and timetables, spaces, full-width spaces, tabs, CR and LF separate words, and nothing else does. They're ignored around cells, quoted or not, around names, and before a comment's `#`. A full-width space counts as a plain one in a column's name.
+- A wording's name ends at the line's first colon, and has no braces or brackets. A column's name in braces ends at the first `/` or `:`, so `{a:date}` is malformed, and `{a/b:time}` puts `b:time` between the words.
+- A word is put in NFC again once text has been attached to it.
+- A row whose cells are all empty is skipped however many it has, even before the header. A quote inside an unquoted cell is malformed, and so is a CR by itself outside quotes. A row's line is the one that it begins on.
+- Of two rows with the same id, the later is the bad one. A bad row gives all of its reasons, and the fragments that it's known to need are still checked.
+- A row that's too long for a WAV file is bad unless `--codes` is given, with `-o` or without.
+- `timetable` reads the bank, the wordings and the timetable in that order, and stops at the first that's unreadable or malformed. A folder that's refused is reported along with any bad rows.
+- The folders above FOLDER are created too, and a link to an empty folder will do. Of two runs into one folder at once, one is refused.
