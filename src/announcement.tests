@@ -17,3 +17,15 @@ test "a refusal names every missing fragment once" {
     names: ["left", "Up"],
   }
 }
+
+test "a pause is silent, and its neighbors sound as they do alone" (length: pause.Milliseconds) {
+  (up, down) = (join(example(), ["up"]).play(), join(example(), ["down"]).play())
+  expect join(example(), ["up", "+{length}", "down"]).play()
+    == up + List.filled(8 * length, i16(0)) + down
+}
+
+test "what only looks like a pause is missing" {
+  expect join(example(), ["+0", "+1", "+01", "+60001"]) fails Missing {
+    names: ["+0", "+01", "+60001"],
+  }
+}

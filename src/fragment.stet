@@ -58,6 +58,14 @@ pub fn Fragment.with_tail(voice: [Code]) -> Fragment {
 
 pub fn Fragment.empty() -> Fragment { Fragment { bytes: [] } }
 
+pub fn Fragment.silence(byte_count: Size) -> Fragment {
+  claim result.bytes.size == byte_count and every byte in result.bytes { byte == 0 }
+
+  bytes = List.filled(byte_count, u8(0))
+  proof stream.zeros_are_silent(bytes)
+  Fragment { bytes }
+}
+
 pub fn Fragment.append(edit self, next: Fragment) {
   claim @bytes == old @bytes + next.bytes
   claim sound(unpacked(@bytes)) == sound(unpacked(old @bytes)) + sound(unpacked(next.bytes))

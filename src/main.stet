@@ -25,7 +25,7 @@ claim never uses Stdout except [build, write_output, list, cli.read, cli.report]
 // Codes station announcements as fragments that join without clicks.
 type Command =
   | build(recordings: Recordings, Build)        // code WAV files into a phrase bank
-  | say(bank: cli.File, fragments: Names, Say)  // join fragments into an announcement
+  | say(bank: cli.File, fragments: Names, Say)  // join fragments, and pauses such as +300
   | list(bank: cli.File)                        // show a bank's fragments
 
 type Recordings = List<cli.File> where it.size > 0

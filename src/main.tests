@@ -4,6 +4,7 @@ import server/scenarios {
   CommandResult, check_all_or_nothing, check_concurrent, main_host, read_file_bytes, run_command,
   write_file,
 }
+import ./line { line_bank }
 import ./voices { cut_tone, padded_tone, vowel }
 
 fn record(path: Str, samples: List<i16>, rate: wav.SampleRate = 8000) {
@@ -266,6 +267,16 @@ test "--codes writes the bank's codes, joined" with scenarios {
     expect run_command("say bank です 新宿 --codes -o out") == CommandResult {}
     expect contents("out") == fragments["です"].bytes + fragments["新宿"].bytes
     expect run_command("say bank pause --codes -o -").stdout.bytes == [0; 20]
+  })
+}
+
+test "a pause is zero bytes, unless the bank has a fragment of its name" with scenarios {
+  scenarios.run(main, autostart: false, () => {
+    write_file("line.bank", bank.encode(line_bank()))
+    expect run_command("say line.bank +1 新宿 +2 +5 です --codes -o -") == CommandResult {
+      stdout: "\0\0\0lfTEEDUUQEEQTDA@PUAPQPQQAPD@\0\0\0\0\0"
+        + "uR@ETT@QTTEDPQA@QEQTPU@@TUT@UATADDE=PAAA@ADTTD@AAQAP",
+    }
   })
 }
 

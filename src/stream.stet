@@ -14,6 +14,13 @@ pub proof fn unpacks_in_parts(first: [u8], second: [u8]) {
   claim unpacked(first + second) == unpacked(first) + unpacked(second)
 }
 
+pub proof fn zeros_are_silent(bytes: [u8]) {
+  require every byte in bytes { byte == 0 }
+
+  claim state_after(unpacked(bytes)) == rest
+  claim every sample in sound(unpacked(bytes)) { sample == 0 }
+}
+
 pub fn pack(codes: [Code]) -> List<u8> {
   require codes.size % codes_per_byte == 0
 
