@@ -3,18 +3,62 @@ import ./bank { Bank }
 import ./decoder { sound }
 import ./fragment { Fragment }
 import ./pause
-import ./stream { unpacked }
+import ./stream { codes_per_byte, unpacked }
+import ./wav
 
 // Each name that's neither in the bank nor a pause, once.
 pub data Missing { names: List<Text> }
 
-pub fn join(bank: Bank, names: [Text]) -> Fragment {
-  claim succeeds == has_all(bank, names)
-  claim if succeeds { result.bytes == codes_of(bank, names) }
-  claim if succeeds { sound(unpacked(result.bytes)) == sound_of(bank, names) }
+pub data TooLong {}
 
-  missing = names.filter(name => not bank.fragments.has(name) and pause.parse(name) is none)
+// Returns a WAV file, or else the joined codes.
+pub fn render(bank: Bank, names: [Text], as_codes: Bool) -> List<u8> {
+  claim succeeds == can_be_said(bank, names, as_codes)
+  claim if succeeds { is_announcement(result, bank, names, as_codes) }
+
+  missing = missing_from(bank, names)
   if not missing.is_empty() { fail Missing { names: Set.of(missing).keys() } }
+  if is_too_long(bank, names, as_codes) { fail TooLong {} }
+
+  joined = join(bank, names)
+  if as_codes { return joined.bytes }
+  wav.encode(wav.Audio { rate: bank.rate, samples: joined.play() })
+}
+
+pub fn missing_from(bank: Bank, names: [Text]) -> List<Text> {
+  claim result.is_empty() == has_all(bank, names)
+
+  names.filter(name => not bank.fragments.has(name) and pause.parse(name) is none)
+}
+
+pub fn is_too_long(bank: Bank, names: [Text], as_codes: Bool) -> Bool {
+  not as_codes and sample_count(bank, names) > wav.max_samples
+}
+
+// A few words can ask for gigabytes of silence, so this measures them without joining them. What's
+// missing takes no time.
+pub fn sample_count(bank: Bank, names: [Text]) -> i128 {
+  claim result == sound_of(bank, names).size
+
+  var count: i128 = 0
+  for at, name in names {
+    invariant count == sound_of(bank, names[..at]).size and count <= at * (1 << 58)
+
+    if bank.fragments.get(name) is some(fragment) {
+      count += fragment.sample_count()
+    } else if pause.parse(name) is some(length) {
+      count += codes_per_byte * pause.byte_count(length, bank.rate)
+    }
+  }
+
+  count
+}
+
+fn join(bank: Bank, names: [Text]) -> Fragment {
+  proved require has_all(bank, names)
+
+  claim result.bytes == codes_of(bank, names)
+  claim sound(unpacked(result.bytes)) == sound_of(bank, names)
 
   var joined = Fragment.empty()
   for at, next in names {
@@ -28,6 +72,20 @@ pub fn join(bank: Bank, names: [Text]) -> Fragment {
   }
 
   joined
+}
+
+// Nothing is missing, and the output is the joined codes or a WAV file of their sounds.
+pub spec fn is_announcement(output: [u8], from: Bank, wanted: [Text], as_codes: Bool) -> Bool {
+  has_all(from, wanted)
+    and if as_codes {
+      output == codes_of(from, wanted)
+    } else {
+      wav.holds(output, from.rate, sound_of(from, wanted))
+    }
+}
+
+pub spec fn can_be_said(bank: Bank, names: [Text], as_codes: Bool) -> Bool {
+  has_all(bank, names) and (as_codes or sound_of(bank, names).size <= wav.max_samples)
 }
 
 pub spec fn has_all(bank: Bank, names: [Text]) -> Bool {

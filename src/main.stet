@@ -3,7 +3,7 @@ import cli
 import cores
 import io
 import system
-import ./announcement
+import ./announcement { is_announcement }
 import ./bank { Bank }
 import ./coder
 import ./fade
@@ -211,14 +211,6 @@ fn load_bank(file: cli.File) -> Bank {
   }
 }
 
-fn render(joined: Fragment, rate: wav.SampleRate) -> List<u8> {
-  if joined.sample_count() > wav.max_samples {
-    fail Refusal { message: "the announcement is too long for a WAV file" }
-  }
-
-  wav.encode(wav.Audio { rate, samples: joined.play() })
-}
-
 fn write_output(out: cli.FileOrDash, output: [u8]) {
   claim before io.save_or_print(path, _) { path == out.path() }
   claim if succeeds { io.save_or_print returned _ }
@@ -227,16 +219,6 @@ fn write_output(out: cli.FileOrDash, output: [u8]) {
   claim never uses Stdout except [io.save_or_print]
 
   io.save_or_print(out.path(), add => add(output))
-}
-
-// Every fragment is in the bank, and the output is their codes or a WAV file of their sounds.
-spec fn is_announcement(output: [u8], from: Bank, wanted: [Text], as_codes: Bool) -> Bool {
-  announcement.has_all(from, wanted)
-    and if as_codes {
-      output == announcement.codes_of(from, wanted)
-    } else {
-      wav.holds(output, from.rate, announcement.sound_of(from, wanted))
-    }
 }
 
 fn say(file: cli.File, wanted: Names, options: Say) {
@@ -290,11 +272,15 @@ fn say(file: cli.File, wanted: Names, options: Say) {
   }
 
   loaded = load_bank(file)
-  joined = announcement.join(loaded, names.all_normalized(wanted)) catch missing {
-    fail Refusal { message: "missing from {file.text()}: {missing.names.join(", ")}" }
+  output = announcement.render(loaded, names.all_normalized(wanted), options.codes) catch failure {
+    fail Refusal {
+      message: match failure {
+        announcement.Missing(missing) => "missing from {file.text()}: {missing.names.join(", ")}"
+        announcement.TooLong(_) => "the announcement is too long for a WAV file"
+      },
+    }
   }
 
-  output = if options.codes { joined.bytes } else { render(joined, loaded.rate) }
   write_output(options.out, output)
 }
 
