@@ -1,0 +1,52 @@
+fn summary(file: Str) -> List<Text> {
+  decode(file).map(row => "{row.line}:{row.cells.values().join("|")}")
+}
+
+fn problem(file: [u8]) -> Text {
+  _ = decode(file) catch e { return "{e.line}: {e.reason}" }
+  "none"
+}
+
+test "cells are found by their columns, trimmed, and in NFC" {
+  (mark, end) = (each("", "\u{feff}"), each("\n", "\r\n"))
+  [row] = decode("{mark} \"wording\" ,\u{3000}か\u{3099},id{end}a , し\u{3099}\t,1M{each("", end)}")
+    else panic("there's one row")
+  expect row == Row {
+    line: 2,
+    id: "1M",
+    wording: "a",
+    cells: Map.of_pairs([("wording", "a"), ("が", "じ"), ("id", "1M")]),
+  }
+}
+
+test "a quoted cell may hold commas, quotes and line breaks, and have spaces around it" {
+  expect summary("id,wording\n\u{3000}\"a,\"\"b\"\"\"\t, \"\r\nc\nd \"\u{3000}\r\ne,\"\"")
+    == ["2:a,\"b\"|c\nd", "5:e|"]
+}
+
+test "wholly empty rows are skipped, however many cells they have" {
+  expect summary("\n,\nid,wording\n\n \n,\n\"\",\u{3000},,\n,a\n,,") == ["8:|a"]
+  expect summary("id,wording") == []
+}
+
+test "a malformed header is refused" {
+  expect problem(each("", "\u{feff}", ",\n")) == "1: there's no header"
+  expect problem("\nID,wording") == "2: there's no column \"id\""
+  expect problem("id") == "1: there's no column \"wording\""
+  expect problem("id,wording,じ, し\u{3099}") == "1: two columns are called \"じ\""
+}
+
+test "a malformed row is refused, with its line" {
+  start = "id,wording\n\"a\nb\",c\n"
+  expect problem("{start}d\n\"") == "4: the row has 1 cell, and the header has 2"
+  expect problem("{start}d,\"e\n\",") == "4: the row has 3 cells, and the header has 2"
+  expect problem("{start}d,\"e\nf,g\n") == "4: a quote isn't closed"
+  expect problem("{start}d,{each("e\"", "\"e\"f", "\"e\" \"f\"", "e\rf")}\ng\n").starts_with("4: ")
+}
+
+test "bytes that aren't UTF-8 are refused, unless an earlier line is" {
+  shift_jis: [u8; 2] = [0x90, 'V']
+  expect problem(concat(["id,wording\na,b\n", shift_jis, "\nc"])) == "3: it isn't UTF-8"
+  expect problem(concat(["id,wording\na,\"b\n", shift_jis, "\""])) == "3: it isn't UTF-8"
+  expect problem(concat(["id,wording\na\n", shift_jis])).starts_with("2: the row has")
+}
