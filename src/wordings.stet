@@ -1,14 +1,19 @@
-// Reads the wordings, which say how a row's cells become an announcement.
+// The wordings, which say how a row's cells become an announcement.
+import ./names
+import ./spoken_time
 import ./text_file { Malformed }
 
-pub data Wording { parts: List<Part> }
+pub type Wording { parts: List<Part> }
 
 // An optional part is one that's in brackets.
-pub data Part { items: List<Item>, is_optional: Bool }
+data Part { items: List<Item>, is_optional: Bool }
 
-pub type Item = word(Text) | cell(column: Text, Form)
+type Item = word(Text) | cell(column: Text, Form)
 
-pub type Form = words(prefix: Text, suffix: Text, between: Text?) | time
+type Form = words(prefix: Text, suffix: Text, between: Text?) | time
+
+// A wording's words for one row, and each reason that it had to leave some out.
+pub data Filled { words: List<Text> = [], faults: List<Text> = [] }
 
 table Problem   | message: Str {
   bad_name      | "expected a one-word name and a colon"
@@ -21,6 +26,49 @@ table Problem   | message: Str {
 
 const braces = ascii_set(`{}`)
 const reserved = ascii_set(`{}[]`)
+
+pub fn Wording.fill(self, cells: Map<Text, Text>) -> Filled {
+  var filled = Filled {}
+  for part in @parts {
+    var has_cells = true
+    for item in part.items {
+      :cell(column, _) = item else continue
+      if not cells.has(column) {
+        filled.faults.push_unique("there's no column \"{column}\"")
+        has_cells = false
+      } else if cells[column].is_empty() {
+        if not part.is_optional { filled.faults.push_unique("its {column} is empty") }
+        has_cells = false
+      }
+    }
+
+    if part.is_optional and not has_cells { continue }
+    for item in part.items {
+      match item {
+        :word(word) => filled.words.push(word)
+        :cell(column, form) => if cells.get(column) is some(cell) and not cell.is_empty() {
+          filled.add_cell(column, cell, form)
+        }
+      }
+    }
+  }
+
+  filled
+}
+
+fn Filled.add_cell(edit self, column: Str, cell: Str, form: Form) {
+  match form {
+    :words(prefix, suffix, between) => for at, word in text_file.words(cell) {
+      if at > 0 and between is some(joiner) { @words.push(joiner) }
+      @words.push(names.normalized("{prefix}{word}{suffix}"))  // A mark may have met its kana.
+    }
+    :time => if spoken_time.words(cell) is some(words) {
+      @words.append(words)
+    } else {
+      @faults.push_unique("its {column}, \"{cell}\", isn't a time")
+    }
+  }
+}
 
 pub fn decode(file: [u8]) -> Map<Text, Wording> fails Malformed {
   text_file.decode(file, text => parse(text))

@@ -61,3 +61,31 @@ test "any other use of braces is malformed" {
   expect problem_in("a: {body}") == refusal(1, :bad_braces)
   expect problem_in(each(`a: {b:time}発`, `a: 約{b:time}`)) == refusal(1, :attached_time)
 }
+
+fn filled(body: Str, a: Str, b: Str = "") -> Filled {
+  decode("name: {body}")["name"].fill(Map.of_pairs([("a", Text(a)), ("b", Text(b))]))
+}
+
+test "text is attached to each of a cell's words, and not to what goes between them" {
+  expect filled(`第{a/と}番線`, "3\t12\n5")
+    == Filled { words: ["第3番線", "と", "第12番線", "と", "第5番線"] }
+  expect filled(`{a/と} +{b}`, "3", "200 5") == Filled { words: ["3", "+200", "+5"] }
+  expect filled(`{a}`, `[{b}] ]`) == Filled { words: [`[{b}]`, "]"] }
+  expect filled("\{a}\u{3099}", "し") == Filled { words: ["じ"] }
+}
+
+test "a part in brackets is left out, unchecked, if any of its cells is empty" {
+  body = `x[{a:time} y {b}]z [w]`
+  expect filled(body, "9:05", "v") == Filled { words: ["x", "9時", "5分", "y", "v", "z", "w"] }
+  expect filled(body, each("9:05", "never", "")) == Filled { words: ["x", "z", "w"] }
+  expect filled(body, "", "v") == Filled { words: ["x", "z", "w"] }
+}
+
+test "each fault is given once, and the other words are kept" {
+  expect filled(`x {a:time} {b} {b:time} [y {b} {c}] {c} {a:time} z`, "9:60") == Filled {
+    words: ["x", "z"],
+    faults: ["its b is empty", `its a, "9:60", isn't a time`, `there's no column "c"`],
+  }
+
+  expect filled(`x [{b} {c}]`, "").faults == [`there's no column "c"`]
+}
