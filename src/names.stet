@@ -13,6 +13,12 @@ pub fn all_normalized(names: [Text]) -> List<Text> {
   names.map(name => normalized(name))
 }
 
+// The names that `say` looks for if it's given these words. The system escapes a few private-use
+// characters in an argument, as it does in the name of a recording.
+pub fn as_arguments(words: [Text]) -> List<Text> {
+  all_normalized(words.map(word => system.decode_file_name(word.bytes)))
+}
+
 // A name from the command line is always valid text, because any other bytes in it are escaped.
 pub fn is_utf8(name: Str) -> Bool { system.raw_name_bytes(name).utf8() is not none }
 
