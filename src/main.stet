@@ -10,7 +10,11 @@ import ./fade
 import ./fragment { Fragment }
 import ./names
 import ./report
+import ./rows
+import ./schedule { Entry }
+import ./text_file { Malformed }
 import ./wav
+import ./wordings
 
 must only panic explicitly
 
@@ -20,13 +24,15 @@ claim never uses save_bank except [build]
 claim never uses write_output except [say]
 
 // A bank or an announcement may be on its way to standard output, so nothing else prints.
-claim never uses Stdout except [build, write_output, list, cli.read, cli.report]
+claim never uses Stdout except [build, write_output, list, timetable, cli.read, cli.report]
 
 // Codes station announcements as fragments that join without clicks.
 type Command =
   | build(recordings: Recordings, Build)        // code WAV files into a phrase bank
   | say(bank: cli.File, fragments: Names, Say)  // join fragments, and pauses such as +300
   | list(bank: cli.File)                        // show a bank's fragments
+  // announce each row of a CSV file
+  | timetable(bank: cli.File, wordings: cli.File, timetable: cli.File, Timetable)
 
 type Recordings = List<cli.File> where it.size > 0
 type Names = List<Text> where it.size > 0
@@ -40,12 +46,18 @@ data Say {
   codes: Bool,          // write the joined codes in place of a WAV file
 }
 
+data Timetable {
+  codes: Bool,  // make joined codes in place of WAV files
+}
+
 Command is cli.Cli
 Build is cli.Cli { out as "-o --out" }
 Say is cli.Cli { out as "-o --out" }
+Timetable is cli.Cli
 
 // Why a command did nothing.
 data Refusal { message: Text }
+data Refusals { messages: List<Text> }
 
 data CodedFile { rate: wav.SampleRate, fragment: Fragment, row: List<Text> }
 
@@ -289,11 +301,42 @@ fn list(file: cli.File) {
   io.with_stdout(add => add(report.contents(loaded)))
 }
 
+fn malformed(file: cli.File, problem: Malformed) -> Refusal {
+  Refusal { message: "{file.text()}: line {problem.line}: {problem.reason}" }
+}
+
+fn print_entries(loaded: Bank, entries: [Entry]) {
+  io.with_stdout(add => for entry in entries { add(report.entry_line(loaded, entry)) })
+}
+
+fn timetable(bank_file: cli.File, wordings_file: cli.File, day_file: cli.File, options: Timetable) {
+  loaded = load_bank(bank_file)
+  known = wordings.decode(io.read(wordings_file.path())) catch Malformed(problem) {
+    fail malformed(wordings_file, problem)
+  }
+
+  day = rows.decode(io.read(day_file.path())) catch Malformed(problem) {
+    fail malformed(day_file, problem)
+  }
+
+  entries = schedule.plan(loaded, known, day, options.codes) catch refused {
+    fail Refusals {
+      messages: refused.problems.map(problem => {
+        "{day_file.text()}: line {problem.line}: id \"{problem.id}\": {problem.reason}"
+      }),
+    }
+  }
+
+  print_entries(loaded, entries)
+}
+
 fn run(command: Command) {
   match command {
     :build(recordings, options) => build(recordings, options)
     :say(file, wanted, options) => say(file, wanted, options)
     :list(file) => list(file)
+    :timetable(bank_file, wordings_file, day_file, options) =>
+      timetable(bank_file, wordings_file, day_file, options)
   }
 }
 
@@ -302,6 +345,10 @@ fn main() -> u8 {
   run(command) catch failure {
     return match failure {
       Refusal(refusal) => io.report(1, "ekiphrase: {system.unquoted_line(refusal.message)}")
+      Refusals(refusals) => {
+        for message in refusals.messages { Log.line("ekiphrase: {system.unquoted_line(message)}") }
+        1
+      }
       io.Error(e) => io.report(2, "ekiphrase: {e}")
     }
   }

@@ -1,8 +1,11 @@
 // The tables that the commands print.
 import unicode
+import ./announcement
 import ./bank { Bank }
 import ./coder { Coding }
 import ./distortion { squared_error }
+import ./names
+import ./schedule { Entry }
 
 // The row of a build's table for one recording.
 pub fn coding_row(name: Str, recording: [i16], coding: Coding) -> List<Text> {
@@ -25,13 +28,20 @@ pub fn codings(rows: List<List<Text>>) -> Text {
 pub fn contents(bank: Bank) -> Text {
   var rows: List<List<Text>> = [["fragment", "seconds", "bytes"]]
   for name, fragment in bank.fragments {
-    seconds = F64(fragment.sample_count()) / F64(bank.rate)
-    rows.push([name, seconds.to_fixed(3), "{fragment.bytes.size}"])
+    rows.push([name, seconds(fragment.sample_count(), bank.rate), "{fragment.bytes.size}"])
   }
 
   summary = "{bank.fragments.size.with_noun("fragment", "fragments")} at {bank.rate} Hz\n"
   unicode.format_table(rows, [:left, :right, :right]) + summary
 }
+
+// The line that's printed for one of a timetable's rows.
+pub fn entry_line(bank: Bank, entry: Entry) -> Text {
+  sample_count = announcement.sample_count(bank, names.as_arguments(entry.words))
+  "{entry.id}\t{seconds(sample_count, bank.rate)}\t{entry.words.join(" ")}\n"
+}
+
+fn seconds(sample_count: i128, rate: Int) -> Text { (F64(sample_count) / F64(rate)).to_fixed(3) }
 
 fn signal_to_noise(signal: i128, noise: i128) -> Text {
   if noise == 0 { return "exact" }
