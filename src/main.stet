@@ -18,10 +18,11 @@ import ./wordings
 
 must only panic explicitly
 
-// Only these two write files, and only for the commands whose claims say what they write.
-claim never uses files except [files.read, save_bank, write_output]
+// Only these three write files, and only for the commands whose claims say what they write.
+claim never uses files except [files.read, save_bank, write_output, save_entries]
 claim never uses save_bank except [build]
 claim never uses write_output except [say]
+claim never uses save_entries except [timetable]
 
 // A bank or an announcement may be on its way to standard output, so nothing else prints.
 claim never uses Stdout except [build, write_output, list, timetable, cli.read, cli.report]
@@ -47,13 +48,14 @@ data Say {
 }
 
 data Timetable {
-  codes: Bool,  // make joined codes in place of WAV files
+  out: cli.File?,  // the new or empty folder to write the announcements into
+  codes: Bool,     // write joined codes in place of WAV files
 }
 
 Command is cli.Cli
 Build is cli.Cli { out as "-o --out" }
 Say is cli.Cli { out as "-o --out" }
-Timetable is cli.Cli
+Timetable is cli.Cli { out as "-o --out FOLDER" }
 
 // Why a command did nothing.
 data Refusal { message: Text }
@@ -305,6 +307,38 @@ fn malformed(file: cli.File, problem: Malformed) -> Refusal {
   Refusal { message: "{file.text()}: line {problem.line}: {problem.reason}" }
 }
 
+// Something is there, and it isn't an empty folder. That may be a link that leads nowhere.
+fn is_taken(out: cli.File) -> Bool {
+  if not io.exists(out.path()) { return false }
+  stat = io.stat(out.path()) else return true
+  stat.kind != :folder or not io.list_names(out.path()).is_empty()
+}
+
+fn taken(out: cli.File) -> Refusal {
+  Refusal { message: "{out.text()}: it isn't an empty folder" }
+}
+
+fn save_entry(folder: io.Folder, loaded: Bank, entry: Entry, as_codes: Bool) {
+  output = announcement.render(loaded, names.as_arguments(entry.words), as_codes) catch _ {
+    panic("every row was checked")
+  }
+
+  extension = if as_codes { "codes" } else { "wav" }
+  folder.save_new("{entry.id}.{extension}", output, durable: false)
+}
+
+fn save_entries(out: cli.File, loaded: Bank, entries: [Entry], as_codes: Bool) {
+  if is_taken(out) { fail taken(out) }
+  folder = io.Folder.open_or_create(out.path())
+
+  // Another run may have found the folder empty too.
+  _lock = folder.lock()
+  if not folder.list_names().is_empty() { fail taken(out) }
+
+  _ = cores.map(entries, entry => save_entry(folder, loaded, entry, as_codes))
+  folder.sync_tree()  // This is far quicker than a sync for each file.
+}
+
 fn print_entries(loaded: Bank, entries: [Entry]) {
   io.with_stdout(add => for entry in entries { add(report.entry_line(loaded, entry)) })
 }
@@ -320,13 +354,15 @@ fn timetable(bank_file: cli.File, wordings_file: cli.File, day_file: cli.File, o
   }
 
   entries = schedule.plan(loaded, known, day, options.codes) catch refused {
-    fail Refusals {
-      messages: refused.problems.map(problem => {
-        "{day_file.text()}: line {problem.line}: id \"{problem.id}\": {problem.reason}"
-      }),
-    }
+    var messages = refused.problems.map(problem => {
+      "{day_file.text()}: line {problem.line}: id \"{problem.id}\": {problem.reason}"
+    })
+
+    if options.out is some(out) and is_taken(out) { messages.push(taken(out).message) }
+    fail Refusals { messages }
   }
 
+  if options.out is some(out) { save_entries(out, loaded, entries, options.codes) }
   print_entries(loaded, entries)
 }
 

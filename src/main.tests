@@ -422,3 +422,68 @@ test "a malformed file is refused at its first problem, and a missing one gives 
       == refused("wordings.txt: line 2: brackets have to be in pairs, and can't nest")
   })
 }
+
+fn names_in(folder: Path) -> List<Text> { main_host().run_function(() => io.list_names(folder)) }
+
+test "each file is what say makes of the words that were printed for it" with scenarios {
+  (flag, extension) = each(("", "wav"), (" --codes", "codes"))
+  with_timetable(monday, () => {
+    if each(false, true) { main_host().run_function(() => io.make_folders("monday")) }
+    expect run_command("{announce} -o monday{flag}") == CommandResult { stdout: monday_listing }
+    expect names_in("monday").size == 6
+    for printed in monday_listing.lines() {
+      [id, _, words] = printed.split('\t').list() else panic("a row has three fields")
+      expect run_command("say line.bank {words} -o said{flag}") == CommandResult {}
+      expect contents("monday/{id}.{extension}") == contents("said")
+    }
+
+    expect run_command("{announce} -o monday --codes")
+      == refused("monday: it isn't an empty folder")
+    expect names_in("monday").size == 6
+  })
+}
+
+test "a timetable with a bad row creates nothing" with scenarios {
+  with_timetable(tuesday, () => {
+    before = names_in(".")
+    expect run_command("{announce} -o tuesday")
+      == CommandResult { exit_code: 1, stderr: tuesday_problems }
+    expect names_in(".") == before
+    expect run_command("{announce} -o short.csv") == CommandResult {
+      exit_code: 1,
+      stderr: tuesday_problems + "ekiphrase: short.csv: it isn't an empty folder\n",
+    }
+
+    expect run_command("timetable line.bank wordings.txt short.csv -o tuesday --codes")
+      == CommandResult { stdout: "1M\t0.008\t12番線\n" }
+    expect contents("tuesday/1M.codes") == line_bank().fragments["12番線"].bytes
+  })
+}
+
+test "anything but an empty folder is refused" with scenarios {
+  out = each("day.csv", "empty", "hidden", "nested", "dangling", ".")
+  with_timetable(monday, () => {
+    write_file("empty", "")
+    write_file("hidden/.keep", "")
+    main_host().run_function(() => io.make_folders("nested/empty"))
+    main_host().run_function(() => file_details.make_symlink("nowhere", "dangling"))
+    before = names_in(".")
+    expect run_command("{announce} -o {out}") == refused("{out}: it isn't an empty folder")
+    expect names_in(".") == before
+  })
+}
+
+test "of two timetables that are written into one folder at once, one is refused" with scenarios {
+  with_timetable("{columns}\n{each("1M", "2M")},either,3,,,\n", () => {
+    check_concurrent("{announce} -o out", "timetable line.bank wordings.txt short.csv -o out")
+  })
+}
+
+test "a full disk gives 2, prints no rows and leaves no part of a file" with scenarios {
+  with_timetable(monday, () => {
+    main_host().edit_disk(disk => { disk.free_bytes = 10_000 })
+    outcome = run_command("{announce} -o out")
+    expect outcome.exit_code == 2 and outcome.stdout == "" and outcome.stderr.contains("901M.wav")
+    for name in names_in("out") { _ = wav.decode(contents("out/{name}")) }
+  })
+}
