@@ -14,3 +14,12 @@ one=$("$PROGRAM" say railway.bank 1 -o - | tail -c +45 | wc -c)
 all=$("$PROGRAM" say railway.bank $(seq 10000) -o - | tail -c +45 | wc -c)
 [ "$one" -gt 20000 ]
 [ "$all" = $((10000 * one)) ]
+
+# A day's 2,000 announcements, of about six seconds each, take seconds and not minutes.
+echo 'stops: 1 +300 {stops/+200} 2' > wordings
+python3 -c 'print("id,wording,stops")
+for train in range(2000): print(f"{train}M,stops,", *range(5 * train + 1, 5 * train + 6))' > day.csv
+timeout 60 "$PROGRAM" timetable railway.bank wordings day.csv -o day > listing
+[ "$(wc -l < listing)" = 2000 ]
+[ "$(ls -A day | wc -l)" = 2000 ]
+"$PROGRAM" say railway.bank $(tail -n 1 listing | cut -f 3) -o - | cmp - day/1999M.wav

@@ -70,3 +70,23 @@ code=0
 [ "$(cat err)" = "ekiphrase: \x{90}V\x{8f}h.wav: its name isn't UTF-8, so rename it in UTF-8" ]
 [ ! -e refused.bank ]
 [ ! -s report ]
+
+# A timetable's folder may be deep, or a link to an empty one, or the one that it's run in.
+echo 'next: mamonaku {stop} desu' > wordings
+printf 'id,wording,stop\n1M,next,shinjuku shinjuku\n' > day.csv
+mkdir target here
+ln -s target linked
+for out in 2027/01/08/ linked; do
+  "$PROGRAM" timetable line.bank wordings day.csv -o "$out" > listing
+  cmp "$out/1M.wav" arrival.wav
+done
+(cd here && "$PROGRAM" timetable ../line.bank ../wordings ../day.csv -o . && cmp 1M.wav ../arrival.wav)
+
+ln -s nowhere dangling
+for out in linked dangling dangling/ slow.wav /dev/null line.bank line.bank/; do
+  code=0
+  "$PROGRAM" timetable line.bank wordings day.csv -o "$out" > listing 2> err || code=$?
+  [ "$code" = 1 ]
+  [ "$(cat err)" = "ekiphrase: $out: it isn't an empty folder" ]
+  [ ! -s listing ]
+done
