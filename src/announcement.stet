@@ -74,6 +74,29 @@ fn join(bank: Bank, names: [Text]) -> Fragment {
   joined
 }
 
+// A pause is pure silence, and what's around it sounds as it does without it.
+pub proof fn pause_is_silent(bank: Bank, first: [Text], name: Text, last: [Text]) {
+  require not bank.fragments.has(name)
+
+  claim every sample in sound_of(bank, [name]) { sample == 0 }
+  claim sound_of(bank, first + [name] + last)
+    == sound_of(bank, first) + sound_of(bank, [name]) + sound_of(bank, last)
+
+  stream.zeros_are_silent(bytes_of(bank, name))
+}
+
+// An announcement can only be written one way, so `say` and `timetable` agree byte for byte.
+pub proof fn is_unique(first: [u8], second: [u8], bank: Bank, names: [Text], as_codes: Bool) {
+  require is_announcement(first, bank, names, as_codes)
+  require is_announcement(second, bank, names, as_codes)
+
+  claim first == second
+
+  if not as_codes {
+    wav.has_one_file(first, second, bank.rate, sound_of(bank, names))
+  }
+}
+
 // Nothing is missing, and the output is the joined codes or a WAV file of their sounds.
 pub spec fn is_announcement(output: [u8], from: Bank, wanted: [Text], as_codes: Bool) -> Bool {
   has_all(from, wanted)

@@ -319,6 +319,16 @@ fn taken(out: cli.File) -> Refusal {
 }
 
 fn save_entry(folder: io.Folder, loaded: Bank, entry: Entry, as_codes: Bool) {
+  // The file is named after the row, and meets the same rule as what `say` writes.
+  claim before io.Folder.save_new(into, name, output, _, _) {
+    into.name == folder.name
+      and name == entry.id + (if as_codes { ".codes" } else { ".wav" })
+      and is_announcement(output, loaded, names.as_arguments(entry.words), as_codes)
+  }
+
+  claim if succeeds { io.Folder.save_new returned _ }
+  claim never uses files except [io.Folder.save_new]
+
   output = announcement.render(loaded, names.as_arguments(entry.words), as_codes) catch _ {
     panic("every row was checked")
   }
@@ -328,6 +338,30 @@ fn save_entry(folder: io.Folder, loaded: Bank, entry: Entry, as_codes: Bool) {
 }
 
 fn save_entries(out: cli.File, loaded: Bank, entries: [Entry], as_codes: Bool) {
+  claim before io.Folder.open_or_create(path) { path == out.path() }
+  claim before save_entry(folder, from, entry, is_codes) {
+    identical(from, loaded)
+      and entries.has(entry)
+      and is_codes == as_codes
+      and (any io.Folder.open_or_create(_) returned opened { opened.name == folder.name })
+      and any io.Folder.list_names(listed, below) returned found {
+        listed.name == folder.name and below == "" and found.size == 0
+      }
+  }
+
+  claim if succeeds {
+    every entry in entries { save_entry(entry: entry) returned _ }
+  }
+
+  // None of these can replace a file.
+  claim never uses files except [
+    files.read,
+    io.Folder.open_or_create,
+    io.Folder.lock,
+    io.Folder.sync_tree,
+    save_entry,
+  ]
+
   if is_taken(out) { fail taken(out) }
   folder = io.Folder.open_or_create(out.path())
 
@@ -340,10 +374,62 @@ fn save_entries(out: cli.File, loaded: Bank, entries: [Entry], as_codes: Bool) {
 }
 
 fn print_entries(loaded: Bank, entries: [Entry]) {
+  claim if succeeds {
+    io.printed() == entries.flat_map(entry => report.entry_line(loaded, entry).bytes)
+  }
+
   io.with_stdout(add => for entry in entries { add(report.entry_line(loaded, entry)) })
 }
 
+// The three files were read, no row in them is bad, and these are their announcements.
+spec fn was_planned(
+  entries: [Entry],
+  loaded: Bank,
+  bank_file: cli.File,
+  wordings_file: cli.File,
+  day_file: cli.File,
+  as_codes: Bool,
+) -> Bool {
+  (any io.read(path, _) returned saved {
+    path == bank_file.path() and bank.decode(saved) returns found and identical(found, loaded)
+  })
+    and any io.read(wordings_path, _) returned wordings_text {
+      any io.read(day_path, _) returned day_text {
+        wordings_path == wordings_file.path()
+          and day_path == day_file.path()
+          and wordings.decode(wordings_text) returns known
+          and rows.decode(day_text) returns day
+          and schedule.is_plan(entries, loaded, known, day, as_codes)
+      }
+    }
+}
+
 fn timetable(bank_file: cli.File, wordings_file: cli.File, day_file: cli.File, options: Timetable) {
+  // Nothing is created or printed unless every row is good.
+  claim before save_entries(out, loaded, entries, as_codes) {
+    options.out == out
+      and as_codes == options.codes
+      and was_planned(entries, loaded, bank_file, wordings_file, day_file, as_codes)
+  }
+
+  claim before print_entries(loaded, entries) {
+    was_planned(entries, loaded, bank_file, wordings_file, day_file, options.codes)
+  }
+
+  // What's printed has been written, if there's a folder.
+  claim before print_entries(loaded, entries) {
+    if options.out is not none {
+      any save_entries(_, from, saved, _) returned _ {
+        identical(from, loaded) and saved == entries
+      }
+    }
+  }
+
+  claim save_entries.calls.size <= 1
+  claim if succeeds { print_entries returned _ }
+  claim never uses files except [files.read, save_entries]
+  claim never uses Stdout except [print_entries]
+
   loaded = load_bank(bank_file)
   known = wordings.decode(io.read(wordings_file.path())) catch Malformed(problem) {
     fail malformed(wordings_file, problem)

@@ -9,6 +9,7 @@ pub fn parse(word: Str) -> Milliseconds? {
   claim every n in 1..=60_000 { (result == n) == (word == "+{n}") }
 
   digits = try word.strip_prefix("+")
+  proof one_decimal(digits.bytes)
   if digits.starts_with("0") { return none }
   Milliseconds.of(try digits.parse_digits(10))
 }

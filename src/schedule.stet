@@ -12,10 +12,66 @@ pub data Problem { line: Int, id: Text, reason: Text }
 
 pub data Refused { problems: List<Problem> }
 
+// No row is bad, and each entry has its row's id and words.
+pub spec fn is_plan(
+  entries: [Entry],
+  bank: Bank,
+  wordings: Map<Text, Wording>,
+  rows: [Row],
+  as_codes: Bool,
+) -> Bool {
+  are_good(bank, wordings, rows, as_codes)
+    and entries.size == rows.size
+    and every at, row in rows { is_entry_for(entries[at], wordings, row) }
+}
+
+spec fn is_entry_for(entry: Entry, wordings: Map<Text, Wording>, row: Row) -> Bool {
+  entry.id == row.id
+    and wordings.get(row.wording) is some(wording)
+    and wording.fill(row.cells) returns _
+    and entry.words == wording.fill(row.cells).words
+}
+
+spec fn are_good(bank: Bank, wordings: Map<Text, Wording>, rows: [Row], as_codes: Bool) -> Bool {
+  every at, row in rows {
+    is_good(bank, wordings, row, as_codes)
+      and every earlier in 0..at { rows[earlier].id.lower_ascii() != row.id.lower_ascii() }
+  }
+}
+
+spec fn is_good(bank: Bank, wordings: Map<Text, Wording>, row: Row, as_codes: Bool) -> Bool {
+  1 <= row.id.size <= 64
+    and (every c in row.id.bytes { c is 'a'..='z' | 'A'..='Z' | '0'..='9' | '-' | '_' })
+    and wordings.get(row.wording) is some(wording)
+    and wording.fill(row.cells) returns _
+    and is_sayable(bank, wording.fill(row.cells), as_codes)
+}
+
+spec fn is_sayable(bank: Bank, filled: Filled, as_codes: Bool) -> Bool {
+  filled.faults.size == 0
+    and filled.words.size > 0
+    and names.as_arguments(filled.words) returns _
+    and announcement.can_be_said(bank, names.as_arguments(filled.words), as_codes)
+}
+
 pub fn plan(bank: Bank, wordings: Map<Text, Wording>, rows: [Row], as_codes: Bool) -> List<Entry> {
+  claim succeeds == are_good(bank, wordings, rows, as_codes)
+  claim if succeeds { is_plan(result, bank, wordings, rows, as_codes) }
+
   var entries = List<Entry>(), problems = List<Problem>()
   var first_uses = Map<Text, Size>(), missing = Set<Text>()
   for at, row in rows {
+    invariant entries.size == at
+    invariant problems.is_empty() == are_good(bank, wordings, rows[..at], as_codes)
+    invariant if problems.is_empty() {
+      missing.is_empty() and every done in 0..at {
+        is_entry_for(entries[done], wordings, rows[done])
+          and first_uses.has(rows[done].id.lower_ascii())
+      }
+    }
+
+    invariant every key, first in first_uses { first < at and rows[first].id.lower_ascii() == key }
+
     Filled { words, faults } = fill(wordings, row)
     var reasons = faults
     key = row.id.lower_ascii()
@@ -33,7 +89,11 @@ pub fn plan(bank: Bank, wordings: Map<Text, Wording>, rows: [Row], as_codes: Boo
     }
 
     if not reasons.is_empty() { problems.push(problem(row, reasons.join("; "))) }
-    for name in announcement.missing_from(bank, asked) {
+    spec was_good = problems.is_empty()
+    for done, name in announcement.missing_from(bank, asked) {
+      invariant problems.is_empty() == (was_good and done == 0)
+      invariant if problems.is_empty() { missing.is_empty() }
+
       if not missing.has(name) { problems.push(problem(row, "missing from the bank: {name}")) }
       missing.add(name)
     }
