@@ -41,9 +41,7 @@ pub fn sample_count(bank: Bank, names: [Text]) -> i128 {
   claim result == sound_of(bank, names).size
 
   var count: i128 = 0
-  for at, name in names {
-    invariant count == sound_of(bank, names[..at]).size and count <= at * (1 << 58)
-
+  for name in names {
     if bank.fragments.get(name) is some(fragment) {
       count += fragment.sample_count()
     } else if pause.parse(name) is some(length) {

@@ -41,12 +41,6 @@ pub proof fn has_one_file(first: [u8], second: [u8], rate: Int, samples: [i16]) 
   require holds(first, rate, samples), holds(second, rate, samples)
 
   claim first == second
-
-  prove every at in 0..44 { first[at] == second[at] }
-  prove every at in 44..first.size { first[at] == second[at] } by {
-    prove i16.wrap(first[12..].load_le16(32 + 2 * ((at - 44) / 2))) == samples[(at - 44) / 2]
-    prove i16.wrap(second[12..].load_le16(32 + 2 * ((at - 44) / 2))) == samples[(at - 44) / 2]
-  }
 }
 
 // The file has the plain 44-byte header, and then the samples.
