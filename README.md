@@ -21,15 +21,45 @@ Build it with `stet build -o tmp/ekiphrase`. If you have no recordings, test/voi
     $ tmp/ekiphrase say tmp/line.bank mamonaku shibuya desu -o tmp/arrival.wav
     ekiphrase: missing from tmp/line.bank: shibuya
 
-- Recordings are mono 16-bit WAV files at one sample rate. Each is named after its file, so 新宿.wav is 新宿. That name has to be in UTF-8. For a pause, record silence.
+- Recordings are mono 16-bit WAV files at one sample rate. Each is named after its file, so 新宿.wav is 新宿. That name has to be in UTF-8.
+- The word `+N` is N milliseconds of silence, from `+1` to `+60000`, unless the bank has a fragment of that name.
 - `build` fades each recording in and out over 5 ms before coding it, so a take that's cut close doesn't click. The files aren't changed. To keep a voice's very start and end, leave 5 ms of silence around it.
 - The decoder follows high frequencies poorly, so record at a high rate. One bright voice came out 5 dB above the noise at 8 kHz, 11 dB when resampled to 16 kHz, and 22 dB at 48 kHz.
 - `build` shows each coding's signal-to-noise ratio against the faded recording, tail included. The searched one is used if it's no worse than the greedy one, both with the tail and without.
 - `build` only replaces a bank or an empty file, so forgetting the bank's name after `-o` can't cost you a recording.
 - `say --codes` writes the joined codes for a player, in place of a WAV file, and `-o -` writes to standard output.
-- The exit code is 1 if an announcement, a recording or a bank is refused, and 2 for a wrong command line or a file that can't be read or written.
+- The exit code is 1 if an announcement, a recording, a bank, a timetable or its folder is refused, and 2 for a wrong command line or a file that can't be read or written.
 
 On four cores with AVX-512, four hours of 16 kHz speech in 10,000 files takes about 4 seconds to code, and an announcement from that bank takes 0.2 seconds.
+
+## Announcing a timetable
+    $ cat wordings.txt
+    arrive: まもなく +300 {platform}番線 に {departs:time} 発 [停車駅は {stops/+200} です]
+    $ cat day.csv
+    id,wording,platform,departs,stops
+    901M,arrive,3,09:05,新宿 中野
+    2359M,arrive,12,24:00,
+    $ ekiphrase timetable line.bank wordings.txt day.csv -o monday
+    901M	6.112	まもなく +300 3番線 に 9時 5分 発 停車駅は 新宿 +200 中野 です
+    2359M	3.204	まもなく +300 12番線 に 0時 発
+
+This writes monday/901M.wav and monday/2359M.wav, or .codes files with `--codes`, and then prints each row's id, seconds and words. The folder has to be missing or empty. Without `-o`, it only checks the timetable and prints the rows.
+
+Both files are UTF-8, with or without a byte order mark, and are taken in NFC. The timetable is CSV, with distinct column names that include `id` and `wording`. An id is 1 to 64 ASCII letters, digits, `-` or `_`, and no two may be equal, ignoring case. Each line of the wordings has a distinct one-word name, a colon and words. Blank lines, lines that begin with `#` and empty rows are skipped.
+
+| In a wording | Gives |
+|-|-|
+| `word` | A fragment or a pause. |
+| `{column}` | The words of the row's cell. Text that touches the braces is attached to each. A word has one pair of braces at most. |
+| `{column/WORD}` | The same, with WORD between them. |
+| `{column:time}` | `9時 5分` for 9:05, 09:05 or 09:05:30, and `9時` for 9:00. Hours run to 29, and from 24 they lose 24. No text can be attached. |
+| `[…]` | What's inside, or nothing if any cell that it uses is empty. Brackets separate words, and don't nest. |
+
+A malformed file is refused at its first problem. Otherwise one run reports each missing fragment once, and each bad row. A row is bad if its id is bad or repeated, its wording is unknown or uses a column that isn't there, a cell that's used outside brackets is empty, a time is bad, it comes to no words, or `say` would refuse them. Nothing is created or printed then.
+
+If a run is stopped or can't write a file, the files that it has written stay, so empty the folder before you try again. They're only safe from a power cut once the rows have been printed.
+
+On the same machine and bank, 2,000 announcements of 30 seconds each take about 3 seconds.
 
 ## Writing a player
 The decoder has a `level`, from -32,768 to 32,767, and a `step`, from 0 to 31. Both stop at the ends of their ranges, and both are 0 at rest. A byte holds four codes, lowest bits first, and the level after each code is a sample. Zero bytes between fragments play silence.
@@ -47,7 +77,7 @@ The decoder has a `level`, from -32,768 to 32,767, and a `step`, from 0 to 31. B
 The bank's layout is at the top of src/bank.stet.
 
 ## What's proved
-The proofs join up, from the samples that `build` reads to the announcement that `say` makes.
+The proofs join up, from the samples that `build` reads to the announcements that `say` and `timetable` make.
 
 Coding
 - The fade follows the rule in NOTES.md, and keeps a recording's length. The first and last samples become 0, none gets louder, and none changes that's 5 ms or more from both ends.
@@ -64,18 +94,25 @@ Banks
 - A file is refused unless it ends with the CRC-32 of the rest, so a bank with any one byte changed is refused.
 
 Announcements
-- `say` writes only the announcement that was asked for, from the bank that it read, and only once. That's the named fragments' codes in order, or a WAV file at the bank's rate with the samples that each fragment plays by itself.
+- `say` writes only the announcement that was asked for, from the bank that it read, and only once. That's the codes of the named fragments and pauses in order, or a WAV file at the bank's rate with the samples that each plays by itself.
+- The pauses are just `+1` to `+60000`, and each is N × rate / 4000 zero bytes, rounded up. Every sample of one is 0, and what's around it sounds the same as without it.
 - It writes nothing if a fragment is missing or the bank is refused. Once it has read a good bank that has them all, it refuses only an announcement that's too long for a WAV file.
 - A WAV file that it makes reads back as the same rate and samples.
 
-No bank or announcement is written until the system has said that it isn't going to one of the command's inputs. Nothing else is printed into one, and nothing else in the program saves a file. No input can cause an overflow or a bad index in the program's own code.
+Timetables
+- `timetable` creates nothing and prints no row unless every id is well formed and distinct, and every row's wording is known, was filled in with no fault, and gave words that `say` would accept. The check of the rows refuses nothing else. Reading the two files and filling in a wording, with its faults, are only tested.
+- Each file that it saves is named after a row's id, and is byte for byte what `say` makes of that row's words. With `-o`, the rows that it prints are the ones that it has saved, and it prints them only when all are saved.
+- It saves only into a folder that it has seen to be empty, and only by a call that fails if the name is taken, so it never replaces a file.
+
+`build` and `say` write nothing until the system has said that it isn't going to one of the command's inputs. Nothing else is printed into a bank or into `say`'s announcement, and only these three commands save files. No input can cause an overflow or a bad index in the program's own code.
 
 ### Where the proofs stop
-- They start from the parsed command line. They end where a bank's bytes are handed to the library that saves them, and where an announcement's are printed or handed to `write_output`, whose one line saves them to a file.
+- They start from the parsed command line. They end where a bank's bytes are handed to the library that saves them, and where an announcement's are printed, or handed to the library or to `write_output`, whose one line saves them to a file.
 - Looking at the old file and saving the bank are two steps, so a file that another program puts there during the save itself is still replaced.
-- The tables that `build` and `list` print go wherever the shell sends them, even onto the end of an input.
-- They take as given the decoder's moves (`State.next`), the name of a file that has no extension, the one line that asks whether a file is standard output (`is_standard_output`), and which samples are in a WAV file that hasn't the plain 44-byte header.
-- They don't say that `build` accepts every good recording, or rule out running out of memory. That the search's levels stay in range is checked as it runs.
+- On a disk with neither hard links nor a rename that refuses to replace, such as some shared folders, `timetable` could replace a file that another program has only just created.
+- The tables that `build`, `list` and `timetable` print go wherever the shell sends them, even onto the end of an input.
+- They take as given the decoder's moves (`State.next`), the name of a file that has no extension, how a printed word reaches `say` as an argument (`as_arguments`), the line that's printed for a row (`entry_line`), the one line that asks whether a file is standard output (`is_standard_output`), and which samples are in a WAV file that hasn't the plain 44-byte header.
+- They don't say that `build` accepts every good recording, or rule out running out of memory. That the search's levels stay in range is checked as it runs, and so is that a header's `id` and `wording` are in each row, and that a row which passed the check can be rendered.
 - They rely on the claims of Stet's libraries.
 
 ## What's only tested
@@ -83,7 +120,9 @@ No bank or announcement is written until the system has said that it isn't going
 - That the search finds good codes, on synthetic voices only. It doesn't promise the best coding there is. It's compared with the greedy coder and with a plain version, also on words that span several of its windows, where the seams may add no more than 3% to the error.
 - That the fade is enough to stop a click. On a word that's cut at many places, and on DC offsets, the level after the voice falls no faster than from full scale to silence in 5 ms.
 - The command line, names, messages and reports, and that an announcement's file gets the bytes that were made for it.
+- How wordings, CSV and times are read, which words a row comes to, and that every problem is reported. test/timetable.py compares the words, the files and the problems with a model of its own and with `say`, on 300 drawn timetables.
+- That `timetable` accepts a missing or empty folder, that only one of two runs gets it, and that a full disk leaves no part of a file.
 - That `build` accepts good recordings, with other WAV headers too, and refuses those that are truncated, unfinished or in another format. An unfinished one gets through if the samples that its header doesn't count are all zero, or happen to spell a chunk or a tag.
 - That `build` does replace an old bank or an empty file, and writes to devices.
 - That a bank which is cut short is refused. Damage to more than one byte is left to the checksum, which misses about one case in four billion.
-- That a crash leaves the old bank or announcement, or the whole new one.
+- That a crash in `build` or `say` leaves the old bank or announcement, or the whole new one.
