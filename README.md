@@ -40,8 +40,8 @@ On four cores with AVX-512, four hours of 16 kHz speech in 10,000 files takes ab
     901M,arrive,3,09:05,新宿 中野
     2359M,arrive,12,24:00,
     $ ekiphrase timetable line.bank wordings.txt day.csv -o monday
-    901M	6.112	まもなく +300 3番線 に 9時 5分 発 停車駅は 新宿 +200 中野 です
-    2359M	3.204	まもなく +300 12番線 に 0時 発
+    901M	1.882	まもなく +300 3番線 に 9時 5分 発 停車駅は 新宿 +200 中野 です
+    2359M	1.021	まもなく +300 12番線 に 0時 発
 
 This writes monday/901M.wav and monday/2359M.wav, or .codes files with `--codes`, and then prints each row's id, seconds and words. The folder has to be missing or empty. Without `-o`, it only checks the timetable and prints the rows.
 
