@@ -95,6 +95,28 @@ pub proof fn is_unique(first: [u8], second: [u8], bank: Bank, names: [Text], as_
   }
 }
 
+pub proof fn holds_for_equal_banks(output: [u8], bank: Bank, names: [Text], as_codes: Bool) {
+  require is_announcement(output, bank, names, as_codes)
+
+  claim every other: Bank {
+    if other == bank { is_announcement(output, other, names, as_codes) }
+  } by {
+    if other == bank { plays_the_same(bank, other, names) }
+  }
+}
+
+proof fn plays_the_same(bank: Bank, other: Bank, names: [Text]) {
+  require other == bank
+
+  claim codes_of(other, names) == codes_of(bank, names)
+  claim sound_of(other, names) == sound_of(bank, names)
+
+  if names.last() is some(last) {
+    prove identical(bytes_of(other, last), bytes_of(bank, last))
+    plays_the_same(bank, other, names[..names.size - 1])
+  }
+}
+
 // Nothing is missing, and the output is the joined codes or a WAV file of their sounds.
 pub spec fn is_announcement(output: [u8], from: Bank, wanted: [Text], as_codes: Bool) -> Bool {
   has_all(from, wanted)

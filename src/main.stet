@@ -295,6 +295,7 @@ fn say(file: cli.File, wanted: Names, options: Say) {
     }
   }
 
+  proof announcement.holds_for_equal_banks(output, loaded, asked, options.codes)
   write_output(options.out, output)
 }
 
