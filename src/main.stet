@@ -5,13 +5,12 @@ import io
 import system
 import ./announcement { is_announcement }
 import ./bank { Bank }
-import ./coder
-import ./fade
 import ./fragment { Fragment }
 import ./names
 import ./report
 import ./rows
 import ./schedule { Entry }
+import ./slot { SlotSize }
 import ./text_file { Malformed }
 import ./wav
 import ./wordings
@@ -39,7 +38,8 @@ type Recordings = List<cli.File> where it.size > 0
 type Names = List<Text> where it.size > 0
 
 data Build {
-  out: cli.File,  // the bank to write
+  out: cli.File,         // the bank to write
+  max_bytes: SlotSize?,  // shorten recordings so that no fragment has more than N bytes
 }
 
 data Say {
@@ -53,7 +53,7 @@ data Timetable {
 }
 
 Command is cli.Cli
-Build is cli.Cli { out as "-o --out" }
+Build is cli.Cli { out as "-o --out", max_bytes as "--max-bytes N" }
 Say is cli.Cli { out as "-o --out" }
 Timetable is cli.Cli { out as "-o --out FOLDER" }
 
@@ -81,28 +81,26 @@ fn refuse_to_replace_non_bank(out: cli.File) {
   fail Refusal { message: "{out.text()}: it isn't a phrase bank, so it won't be replaced" }
 }
 
-// The file was read, and held a recording at this rate. The fragment is the chosen coding of that
-// recording, once it's faded.
-spec fn was_coded(file: cli.File, rate: Int, fragment: Fragment) -> Bool {
+// The file was read, and held a recording at this rate. The fragment is the chosen coding of as
+// much of that recording as fits, once it's faded.
+spec fn was_coded(file: cli.File, max_bytes: SlotSize?, rate: Int, fragment: Fragment) -> Bool {
   any io.read(path, _) returned contents {
     path == file.path()
       and wav.decode(contents) returns recording
       and recording.rate == rate
-      and fade.faded(recording) returns _
-      and coder.encode(fade.faded(recording).samples) returns _
-      and coder.encode(fade.faded(recording).samples).fragment == fragment
+      and slot.fit(recording, max_bytes) returns _
+      and slot.fit(recording, max_bytes).coding.fragment == fragment
   }
 }
 
-fn code_file(name: Str, file: cli.File) -> CodedFile {
-  claim if succeeds { was_coded(file, result.rate, result.fragment) }
+fn code_file(name: Str, file: cli.File, max_bytes: SlotSize?) -> CodedFile {
+  claim if succeeds { was_coded(file, max_bytes, result.rate, result.fragment) }
 
   recording = wav.decode(io.read(file.path())) catch wav.Problem(problem) {
     fail Refusal { message: "{file.text()}: {problem.message}" }
   }
 
-  audio = fade.faded(recording)
-  coding = coder.encode(audio.samples)
+  slot.Fitted { audio, coding } = slot.fit(recording, max_bytes)
   row = report.coding_row(name, audio.samples, coding)
   CodedFile { rate: audio.rate, fragment: coding.fragment, row }
 }
@@ -157,13 +155,13 @@ fn save_bank(out: cli.File, built: Bank) {
 }
 
 fn build(files: Recordings, options: Build) {
-  // The bank has each faded recording's chosen coding, under its name, and nothing else.
+  // The bank has the coding of as much of each recording as fits, under its name, and nothing else.
   claim before save_bank(out, built) {
     out == options.out
       and built.fragments.size == files.size
       and every at, entry in built.fragments.entry_list() {
         entry.key == names.from_path(files[at].text())
-          and was_coded(files[at], built.rate, entry.value)
+          and was_coded(files[at], options.max_bytes, built.rate, entry.value)
       }
   }
 
@@ -190,9 +188,11 @@ fn build(files: Recordings, options: Build) {
   refuse_to_replace_non_bank(options.out)
   for file in files { refuse_to_overwrite(file, options.out) }
   named = name_files(files).entry_list()
-  coded_files = cores.map(named, entry => code_file(entry.key, entry.value))
+  coded_files = cores.map(named, entry => code_file(entry.key, entry.value, options.max_bytes))
   spec all_coded = coded_files
-  prove every at, coded in all_coded { was_coded(files[at], coded.rate, coded.fragment) }
+  prove every at, coded in all_coded {
+    was_coded(files[at], options.max_bytes, coded.rate, coded.fragment)
+  }
 
   rate = coded_files[0].rate
   var fragments = Map<Text, Fragment>(), rows = List<List<Text>>()

@@ -4,6 +4,9 @@ import server/scenarios {
   CommandResult, check_all_or_nothing, check_concurrent, main_host, read_file_bytes, run_command,
   write_file,
 }
+import ./chimes
+import ./coder
+import ./fade
 import ./line { line_bank }
 import ./voices { cut_tone, padded_tone, vowel }
 
@@ -236,6 +239,99 @@ test "whatever fails, the bank is the old one or the new one" with scenarios {
   with_recordings(() => {
     write_file("bank", "EKI1 old")
     check_all_or_nothing("build pause.wav -o bank")
+  })
+}
+
+fn with_chimes(scene: fn()) {
+  scenarios.run(main, autostart: false, () => {
+    record("chime.wav", chimes.chime, rate: 10000)
+    record("melody.wav", chimes.melody, rate: 10000)
+    record("late.wav", chimes.late, rate: 10000)
+    record("desu.wav", chimes.desu, rate: 10000)
+    scene()
+  })
+}
+
+test "recordings that are too long for the slot lose their ends" with scenarios {
+  with_chimes(() => {
+    original = contents("chime.wav")
+    outcome = run_command("build melody.wav desu.wav chime.wav --max-bytes 50 -o slot.bank")
+    expect outcome == CommandResult {
+      stdout: """
+        fragment  samples  tail   greedy  searched  used
+        melody        200     0  26.8 dB   31.2 dB  searched
+        desu           41     7  13.7 dB   24.8 dB  searched
+        chime         200     0  21.8 dB   28.0 dB  searched
+
+        """,
+    }
+
+    expect run_command("list slot.bank") == CommandResult {
+      stdout: """
+        fragment  seconds  bytes
+        melody      0.020     50
+        desu        0.005     12
+        chime       0.020     50
+        3 fragments at 10000 Hz
+
+        """,
+    }
+
+    expect contents("chime.wav") == original
+  })
+}
+
+test "fragments that fit are the same as with no slot" with scenarios {
+  option = each("", " --max-bytes 75", " --max-bytes 1000000000")
+  with_chimes(() => {
+    expect run_command("build chime.wav desu.wav{option} -o slot.bank") == CommandResult {
+      stdout: """
+        fragment  samples  tail   greedy  searched  used
+        chime         300     0  21.8 dB   28.0 dB  searched
+        desu           41     7  13.7 dB   24.8 dB  searched
+
+        """,
+    }
+
+    expect run_command("build chime.wav desu.wav -o plain.bank").exit_code == 0
+    expect contents("slot.bank") == contents("plain.bank")
+  })
+}
+
+test "a slot may have just one byte" with scenarios {
+  with_chimes(() => {
+    expect run_command("build late.wav --max-bytes 1 -o slot.bank") == CommandResult {
+      stdout: """
+        fragment  samples  tail  greedy  searched  used
+        late            4     0   exact     exact  searched
+
+        """,
+    }
+
+    expect run_command("say slot.bank late +1 late --codes -o -")
+      == CommandResult { stdout: "\0\0\0\0\0" }
+  })
+}
+
+test "a slot's size is a whole number from 1 to 1000000000" with scenarios {
+  size =
+    each("0", "-1", "1000000001", "18446744073709551666", "50.0", "5e1", "0x32", "5_0", "1k", "")
+  with_chimes(() => {
+    outcome = run_command("build chime.wav -o slot.bank --max-bytes {size}")
+    expect outcome.exit_code == 2 and outcome.stdout == "" and outcome.stderr.contains("max-bytes")
+    expect read_file_bytes("slot.bank") is none
+  })
+}
+
+test "a flaw in the part that would be lost still refuses a recording" with scenarios {
+  with_chimes(() => {
+    write_file("chime.wav", contents("chime.wav")[..624])
+    write_file("melody.wav", concat([contents("melody.wav"), "more"]))
+    expect run_command("build chime.wav --max-bytes 50 -o slot.bank")
+      == refused("chime.wav: the WAV file is cut short")
+    expect run_command("build melody.wav --max-bytes 50 -o slot.bank")
+      == refused("melody.wav: the WAV file has more in it than its header says")
+    expect read_file_bytes("slot.bank") is none
   })
 }
 
