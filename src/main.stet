@@ -61,7 +61,7 @@ Timetable is cli.Cli { out as "-o --out FOLDER" }
 data Refusal { message: Text }
 data Refusals { messages: List<Text> }
 
-data CodedFile { rate: wav.SampleRate, fragment: Fragment, row: List<Text> }
+data CodedFile { rate: wav.SampleRate, fragment: Fragment, row: report.Row }
 
 fn is_standard_output(file: cli.File) -> Bool { io.is_same_file(file.path(), "/dev/stdout") }
 
@@ -100,8 +100,9 @@ fn code_file(name: Str, file: cli.File, max_bytes: SlotSize?) -> CodedFile {
     fail Refusal { message: "{file.text()}: {problem.message}" }
   }
 
+  full_size = recording.samples.size
   slot.Fitted { audio, coding } = slot.fit(recording, max_bytes)
-  row = report.coding_row(name, audio.samples, coding)
+  row = report.coding_row(name, full_size, audio.samples, coding)
   CodedFile { rate: audio.rate, fragment: coding.fragment, row }
 }
 
@@ -195,7 +196,7 @@ fn build(files: Recordings, options: Build) {
   }
 
   rate = coded_files[0].rate
-  var fragments = Map<Text, Fragment>(), rows = List<List<Text>>()
+  var fragments = Map<Text, Fragment>(), rows = List<report.Row>()
   for at, coded in take coded_files {
     invariant fragments.size == at
     invariant every done, entry in fragments.entry_list() {

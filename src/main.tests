@@ -262,6 +262,8 @@ test "recordings that are too long for the slot lose their ends" with scenarios 
         melody        200     0  26.8 dB   31.2 dB  searched
         desu           41     7  13.7 dB   24.8 dB  searched
         chime         200     0  21.8 dB   28.0 dB  searched
+        melody: cut from 280 to 200 samples
+        chime: cut from 300 to 200 samples
 
         """,
     }
@@ -298,12 +300,41 @@ test "fragments that fit are the same as with no slot" with scenarios {
   })
 }
 
+test "the report lists just the recordings that were cut" with scenarios {
+  with_chimes(() => {
+    expect run_command("build chime.wav melody.wav --max-bytes 74 -o slot.bank") == CommandResult {
+      stdout: """
+        fragment  samples  tail   greedy  searched  used
+        chime         296     0  21.8 dB   28.0 dB  searched
+        melody        280     0  26.8 dB   31.2 dB  searched
+        chime: cut from 300 to 296 samples
+
+        """,
+    }
+  })
+}
+
+test "a cut's line shows a control character as the table does" with scenarios {
+  scenarios.run(main, autostart: false, () => {
+    record("a\u{1b}b.wav", List.filled(2000, i16(0)))
+    expect run_command("build a\u{1b}b.wav --max-bytes 250 -o slot.bank") == CommandResult {
+      stdout: """
+        fragment  samples  tail  greedy  searched  used
+        a\u{fffd}b          1000     0   exact     exact  searched
+        a\u{fffd}b: cut from 2000 to 1000 samples
+
+        """,
+    }
+  })
+}
+
 test "a slot may have just one byte" with scenarios {
   with_chimes(() => {
     expect run_command("build late.wav --max-bytes 1 -o slot.bank") == CommandResult {
       stdout: """
         fragment  samples  tail  greedy  searched  used
         late            4     0   exact     exact  searched
+        late: cut from 300 to 4 samples
 
         """,
     }

@@ -7,22 +7,41 @@ import ./distortion { squared_error }
 import ./names
 import ./schedule { Entry }
 
-// The row of a build's table for one recording.
-pub fn coding_row(name: Str, recording: [i16], coding: Coding) -> List<Text> {
-  signal = squared_error(recording.size, recording, [])
-  [
-    name,
-    "{recording.size}",
-    "{coding.fragment.sample_count() - recording.size}",
-    signal_to_noise(signal, coding.greedy_error.with_tail),
-    signal_to_noise(signal, coding.searched_error.with_tail),
-    coding.method.name,
-  ]
+// A recording's row in a build's table, and its line below the table if it was shortened.
+pub data Row { cells: List<Text>, cut: Text? }
+
+pub fn coding_row(name: Str, full_size: Size, kept: [i16], coding: Coding) -> Row {
+  signal = squared_error(kept.size, kept, [])
+  Row {
+    cells: [
+      name,
+      "{kept.size}",
+      "{coding.fragment.sample_count() - kept.size}",
+      signal_to_noise(signal, coding.greedy_error.with_tail),
+      signal_to_noise(signal, coding.searched_error.with_tail),
+      coding.method.name,
+    ],
+    cut: cut_line(name, full_size, kept.size),
+  }
 }
 
-pub fn codings(rows: List<List<Text>>) -> Text {
+fn cut_line(name: Str, full_size: Size, kept_size: Size) -> Text? {
+  if kept_size == full_size { return none }
+  "{name}: cut from {full_size} to {kept_size} samples"
+}
+
+pub fn codings(rows: [Row]) -> Text {
   heading: List<Text> = ["fragment", "samples", "tail", "greedy", "searched", "used"]
-  unicode.format_table([heading] + rows, [:left, :right, :right, :right, :right])
+  cells = [heading] + rows.map(row => row.cells)
+
+  // As a table of one column, these show a name's control characters just as its row does.
+  var cuts = List<List<Text>>()
+  for row in rows {
+    if row.cut is some(line) { cuts.push([line]) }
+  }
+
+  unicode.format_table(cells, [:left, :right, :right, :right, :right])
+    + unicode.format_table(cuts, [:left])
 }
 
 pub fn contents(bank: Bank) -> Text {
