@@ -18,6 +18,7 @@ pub fn encode(recording: [i16]) -> Coding {
   spec fallback = Fragment.with_tail(greedy.encode(recording))
   claim is_no_worse(result.fragment, fallback, recording)
   claim has_short_quiet_tail(unpacked(result.fragment.bytes), recording.size)
+  claim if recording.is_empty() { result.fragment.bytes.is_empty() }
 
   // The searched coding isn't passed over unless it's worse, and `method` says which was used.
   claim (result.method == :searched) == is_no_worse(searched, fallback, recording)

@@ -96,6 +96,9 @@ spec fn was_coded(file: cli.File, max_bytes: SlotSize?, rate: Int, fragment: Fra
 fn code_file(name: Str, file: cli.File, max_bytes: SlotSize?) -> CodedFile {
   claim if succeeds { was_coded(file, max_bytes, result.rate, result.fragment) }
 
+  // The slot has no bearing on whether a recording is refused.
+  claim succeeds == any io.read(_, _) returned contents { wav.decode(contents) succeeds }
+
   recording = wav.decode(io.read(file.path())) catch wav.Problem(problem) {
     fail Refusal { message: "{file.text()}: {problem.message}" }
   }
@@ -164,6 +167,13 @@ fn build(files: Recordings, options: Build) {
         entry.key == names.from_path(files[at].text())
           and was_coded(files[at], options.max_bytes, built.rate, entry.value)
       }
+  }
+
+  // Every fragment fits in the slot.
+  claim before save_bank(_, built) {
+    if options.max_bytes is some(limit) {
+      every entry in built.fragments.entry_list() { entry.value.bytes.size <= limit }
+    }
   }
 
   // Every name stands for bytes that are UTF-8, so it can be typed.
