@@ -142,6 +142,29 @@ for name, recording in (cuts | offsets).items():
     jump = largest_jump(alone[name][len(recording) - 1:] + [0])
     assert jump <= 32768 / (voice.RATE * 0.005), (name, jump)
 
+# These slots are tiny, or just too small for a tail, or end near a seam of the search.
+for slot in (1, 2, 13, 50, 53, 1024, 1057, 3160):
+    takes = recordings if slot > 100 else everything
+    files = [f"{name}.wav" for name in takes]
+    report = run("build", *files, "--max-bytes", str(slot), "-o", "slot.bank").decode().splitlines()
+    table, cut_lines = report[:1 + len(takes)], report[1 + len(takes):]
+    kept = {name: int(samples) for name, samples, *_ in map(str.split, table[1:])}
+    assert cut_lines == [
+        f"{name}: cut from {len(takes[name])} to {kept[name]} samples"
+        for name in takes if len(fragments[name]) > slot
+    ]
+    for name, codes in read_bank(pathlib.Path("slot.bank").read_bytes()).items():
+        assert kept[name] <= len(play(codes)) <= 4 * slot, (name, slot)
+        assert codes == fragments[name] or len(fragments[name]) > slot, (name, slot)
+
+    # The table and the bank are just what a sound editor would have led to.
+    os.makedirs("edited", exist_ok=True)
+    for name, recording in takes.items():
+        voice.save(f"edited/{name}.wav", recording[:kept[name]])
+    by_hand = run("build", *(f"edited/{file}" for file in files), "-o", "edited.bank")
+    assert by_hand.decode().splitlines() == table
+    assert pathlib.Path("edited.bank").read_bytes() == pathlib.Path("slot.bank").read_bytes()
+
 # Every fragment comes after every other.
 names = [name for first in recordings for second in recordings for name in (first, second)]
 expected = [level for name in names for level in alone[name]]

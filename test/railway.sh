@@ -10,6 +10,9 @@ for number in range(1, 10001): os.link("shinjuku.wav", f"stations/{number}.wav")
 "$PROGRAM" build stations/*.wav -o railway.bank > report
 [ "$("$PROGRAM" list railway.bank | tail -n 1)" = "10,000 fragments at 16000 Hz" ]
 
+"$PROGRAM" build stations/*.wav --max-bytes 16 -o slots.bank > report
+[ "$(grep -c ': cut from 11040 to ' report)" = 10000 ]
+
 one=$("$PROGRAM" say railway.bank 1 -o - | tail -c +45 | wc -c)
 all=$("$PROGRAM" say railway.bank $(seq 10000) -o - | tail -c +45 | wc -c)
 [ "$one" -gt 20000 ]
