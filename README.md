@@ -32,6 +32,20 @@ Build it with `stet build -o tmp/ekiphrase`. If you have no recordings, test/voi
 
 On four cores with AVX-512, four hours of 16 kHz speech in 10,000 files takes about 4 seconds to code, and an announcement from that bank takes 0.2 seconds.
 
+## Fitting a player's slots
+    $ tmp/ekiphrase build tmp/voice/*.wav --max-bytes 3000 -o tmp/slots.bank
+    fragment  samples  tail   greedy  searched  used
+    desu         6240     4  15.2 dB   24.0 dB  searched
+    mamonaku    11986    14  16.2 dB   21.3 dB  searched
+    shinjuku    11040     4  22.3 dB   26.5 dB  searched
+    mamonaku: cut from 12640 to 11986 samples
+
+With `--max-bytes N`, from 1 to 1000000000, no fragment has more than N of the bytes that `list` shows. A recording whose fragment would be longer loses its end, and what's left is faded and coded like any other. Its file isn't changed.
+
+A byte holds four samples, and the tail is in the slot too, so a recording keeps the most samples that fit with their tail. Nothing pads a short fragment.
+
+To find that length, `build` codes what's left again for each sample that gives way to the tail. That's about 15 times if the cut is in a sound, and 55 at most. Cutting a recording to 30 seconds takes half a second, and cutting the last tenth from each of 10,000 words takes 25 seconds in place of 2.
+
 ## Announcing a timetable
     $ cat wordings.txt
     arrive: まもなく +300 {platform}番線 に {departs:time} 発 [停車駅は {stops/+200} です]
@@ -85,8 +99,14 @@ Coding
 - A tail can be found after any voice, and adds at most 54 samples (3.4 ms at 16 kHz). It goes no further from silence than the voice's last level or the smallest move the decoder could make there, whichever is larger. Both limits hold for the coding that's chosen.
 - The chosen coding covers the whole faded recording, and its squared error is no more than the greedy coding's, with the tail and without. It's the searched coding whenever that meets this standard. The greedy coder always takes a code that lands nearest the sample.
 
+Slots
+- With `--max-bytes N`, no fragment in the saved bank has more than N bytes.
+- Nothing is cut without the option, and a fragment that already fits is byte for byte what it is without it.
+- A shortened recording is the longest start of the original that fits once it's faded and coded. It keeps at least 4 × N - 54 samples.
+- A recording that has been read is coded just if the whole WAV file is accepted, whatever the slot. So none is refused for being too long for it.
+
 Banks
-- The bank that `build` saves has each faded recording's chosen coding under that recording's name, at the recordings' rate, and nothing else. It saves nothing if any recording is refused.
+- The bank that `build` saves has the chosen coding of what's kept of each recording, once it's faded, under that recording's name, at the recordings' rate, and nothing else. It saves nothing if any recording is refused.
 - Just before it saves, `build` has seen that there's no ordinary file to replace, or that the file is empty or begins with a bank's four opening bytes.
 - A recording whose file has an extension is named after that file, without its folder or its last extension, in Unicode's form NFC.
 - No bank is saved with a name that isn't UTF-8.
@@ -119,7 +139,7 @@ Timetables
 - That the decoder is the one described above. test/player.py compares it with a player of its own, for every code at every step, and checks built banks, their tails and announcements with that player.
 - That the search finds good codes, on synthetic voices only. It doesn't promise the best coding there is. It's compared with the greedy coder and with a plain version, also on words that span several of its windows, where the seams may add no more than 3% to the error.
 - That the fade is enough to stop a click. On a word that's cut at many places, and on DC offsets, the level after the voice falls no faster than from full scale to silence in 5 ms.
-- The command line, names, messages and reports, and that an announcement's file gets the bytes that were made for it.
+- The command line, names, messages and reports, including the list of shortened recordings, and that an announcement's file gets the bytes that were made for it.
 - How wordings, CSV and times are read, which words a row comes to, and that every problem is reported. test/timetable.py compares the words, the files and the problems with a model of its own and with `say`, on 300 drawn timetables.
 - That `timetable` accepts a missing or empty folder, that only one of two runs gets it, and that a full disk leaves no part of a file.
 - That `build` accepts good recordings, with other WAV headers too, and refuses those that are truncated, unfinished or in another format. An unfinished one gets through if the samples that its header doesn't count are all zero, or happen to spell a chunk or a tag.
