@@ -101,12 +101,12 @@ Coding
 
 Slots
 - With `--max-bytes N`, no fragment in the saved bank has more than N bytes.
-- Nothing is cut without the option, and a fragment that already fits is byte for byte what it is without it.
+- Nothing is cut without the option, and a fragment that already fits is byte for byte the same with it or without.
 - A shortened recording is the longest start of the original that fits once it's faded and coded. It keeps at least 4 × N - 54 samples.
-- A recording that has been read is coded just if the whole WAV file is accepted, whatever the slot. So none is refused for being too long for it.
+- No recording is refused for being too long for the slot, and a cut never hides a flaw in its file. This is proved of reading and coding each recording. That `build` then goes on to save the bank is only tested.
 
 Banks
-- The bank that `build` saves has the chosen coding of what's kept of each recording, once it's faded, under that recording's name, at the recordings' rate, and nothing else. It saves nothing if any recording is refused.
+- The bank that `build` saves has the recordings' rate, one fragment under each recording's name, and nothing else. That fragment is the chosen coding of the recording, after any cut and the fade. Nothing is saved if any recording is refused.
 - Just before it saves, `build` has seen that there's no ordinary file to replace, or that the file is empty or begins with a bank's four opening bytes.
 - A recording whose file has an extension is named after that file, without its folder or its last extension, in Unicode's form NFC.
 - No bank is saved with a name that isn't UTF-8.
@@ -116,7 +116,7 @@ Banks
 Announcements
 - `say` writes only the announcement that was asked for, from the bank that it read, and only once. That's the codes of the named fragments and pauses in order, or a WAV file at the bank's rate with the samples that each plays by itself.
 - The pauses are just `+1` to `+60000`, and each is N × rate / 4000 zero bytes, rounded up. Every sample of one is 0, and what's around it sounds the same as without it.
-- It writes nothing if a fragment is missing or the bank is refused. Once it has read a good bank that has them all, it refuses only an announcement that's too long for a WAV file.
+- `say` writes nothing if a fragment is missing or the bank is refused. Once it has read a good bank that has them all, it refuses only an announcement that's too long for a WAV file.
 - A WAV file that it makes reads back as the same rate and samples.
 
 Timetables
@@ -124,7 +124,11 @@ Timetables
 - Each file that it saves is named after a row's id, and is byte for byte what `say` makes of that row's words. With `-o`, the rows that it prints are the ones that it has saved, and it prints them only when all are saved.
 - It saves only into a folder that it has seen to be empty, and only by a call that fails if the name is taken, so it never replaces a file.
 
-`build` and `say` write nothing until the system has said that it isn't going to one of the command's inputs. Nothing else is printed into a bank or into `say`'s announcement, and only these three commands save files. No input can cause an overflow or a bad index in the program's own code.
+All commands
+- Only `build`, `say` and `timetable` save files.
+- Before `build` writes a bank or `say` an announcement, it has checked that the output isn't one of its own inputs.
+- When a bank or an announcement goes to standard output, the command prints nothing else there.
+- No input can cause an overflow or a bad index in the program's own code.
 
 ### Where the proofs stop
 - They start from the parsed command line. They end where a bank's bytes are handed to the library that saves them, and where an announcement's are printed, or handed to the library or to `write_output`, whose one line saves them to a file.
@@ -132,17 +136,18 @@ Timetables
 - On a disk with neither hard links nor a rename that refuses to replace, such as some shared folders, `timetable` could replace a file that another program has only just created.
 - The tables that `build`, `list` and `timetable` print go wherever the shell sends them, even onto the end of an input.
 - They take as given the decoder's moves (`State.next`), the name of a file that has no extension, how a printed word reaches `say` as an argument (`as_arguments`), the line that's printed for a row (`entry_line`), the one line that asks whether a file is standard output (`is_standard_output`), and which samples are in a WAV file that hasn't the plain 44-byte header.
-- They don't say that `build` accepts every good recording, or rule out running out of memory. That the search's levels stay in range is checked as it runs, and so is that a header's `id` and `wording` are in each row, and that a row which passed the check can be rendered.
+- They say what `build` and `timetable` may write, but not that either always succeeds on good input. Nor do they rule out running out of memory.
+- Three things are checked as the program runs: that the search's levels stay in range, that each row has an `id` and a `wording` cell, and that a good row's announcement can be made.
 - They rely on the claims of Stet's libraries.
 
 ## What's only tested
 - That the decoder is the one described above. test/player.py compares it with a player of its own, for every code at every step, and checks built banks, their tails and announcements with that player.
 - That the search finds good codes, on synthetic voices only. It doesn't promise the best coding there is. It's compared with the greedy coder and with a plain version, also on words that span several of its windows, where the seams may add no more than 3% to the error.
 - That the fade is enough to stop a click. On a word that's cut at many places, and on DC offsets, the level after the voice falls no faster than from full scale to silence in 5 ms.
-- The command line, names, messages and reports, including the list of shortened recordings, and that an announcement's file gets the bytes that were made for it.
+- The command line, messages and reports, including the list of shortened recordings, and that an announcement's file gets the bytes that were made for it.
 - How wordings, CSV and times are read, which words a row comes to, and that every problem is reported. test/timetable.py compares the words, the files and the problems with a model of its own and with `say`, on 300 drawn timetables.
-- That `timetable` accepts a missing or empty folder, that only one of two runs gets it, and that a full disk leaves no part of a file.
-- That `build` accepts good recordings, with other WAV headers too, and refuses those that are truncated, unfinished or in another format. An unfinished one gets through if the samples that its header doesn't count are all zero, or happen to spell a chunk or a tag.
+- That `timetable` writes a good timetable into a missing or empty folder, that only one of two runs gets the folder, and that a full disk leaves no part of a file.
+- That `build` accepts good recordings, with a slot or other WAV headers too, and refuses those that are truncated, unfinished or in another format. An unfinished one gets through if the samples that its header doesn't count are all zero, or happen to spell a chunk or a tag.
 - That `build` does replace an old bank or an empty file, and writes to devices.
 - That a bank which is cut short is refused. Damage to more than one byte is left to the checksum, which misses about one case in four billion.
 - That a crash in `build` or `say` leaves the old bank or announcement, or the whole new one.
