@@ -22,3 +22,36 @@ Each of these was seen. None breaks a rule in README.md or NOTES.md, but each co
 7. **Does a shortened fragment have to fill its slot exactly?** The ticket says that it fills it, but 86 of the 1,851 shortened fragments above were one byte short. One kept only 4 × N - 34 samples. This is the open question in NOTES.md.
 8. **Should a repeated `--max-bytes` be refused?** Only the last counts, so `--max-bytes 50 --max-bytes 5000` gives a fragment of 1,561 bytes, and `--max-bytes x --max-bytes 50` exits with 0.
 9. **Should `build` write to a named pipe, as `say` does to `>(command)`?** It refuses both with exit code 2, though `-o /dev/stdout | command` works.
+
+## 2027-01-08, at a42653c
+This review looked where the one above didn't. It found one small bug, which few users could meet.
+
+### The bug
+**A name with a character from U+10FE80 to U+10FEFF is saved as a different name.** These are 128 private-use characters, and are valid UTF-8. U+10FE7F, U+10FF00 and U+E000 are saved correctly.
+
+    name=$(printf '\364\217\272\220')    # U+10FE90
+    cp desu.wav "$name.wav"
+    ekiphrase build "$name.wav" -o line.bank
+    ekiphrase list line.bank
+
+- **The right answer** is a fragment whose name is those four bytes, F4 8F BA 90. README.md says that each recording is named after its file, and calls that proved.
+- **What it did.** `build` exits with 0, but the name in the bank is 16 bytes, F4 8F BB B4 F4 8F BA 8F F4 8F BA BA F4 8F BA 90, and `list` shows four U+FFFD. `say` and `timetable` still find it by the file's name, but a player that reads the bank wouldn't. The reverse fails too: given another program's bank with the right four bytes, which are in NFC, `say` calls the fragment missing.
+
+### What was tried
+- **Failing disks.** 539 runs with failures injected into their system calls, and runs with low limits on file size and open files, or with full or closed standard streams. None left a damaged bank or announcement under its real name, or exited with 0 without writing it. Also 30 timetables stopped by signals.
+- **Paths.** About 70 spellings of a path, as each command's output and as an input: `..`, chains of links, links with another owner, shell characters and Shift JIS.
+- **Unicode.** 345,000 words in cells, in wordings and as arguments, against Python's NFC. They were nearly every assigned character, the decomposed forms, and drawn runs of marks.
+- **Banks.** 4,000 that were changed inside and given a good checksum. A bank from before the fade plays as it did. One of 200 recordings is byte for byte the same on one core, on four, and from the program before slots.
+- **Sound.** 4,680 cuts of tones, chimes, clipping, noise and DC at three rates, with a separate player. All 5,984 unfinished WAV files, whose headers count only part of a word, were refused.
+- **Size.** 100,000 fragments, 500,000 good or bad rows, 16,384 columns and 50,000 announcements' files. The slowest was building those fragments, in 37 seconds.
+
+### For the owner to decide
+Each of these was seen, and could hurt a user. The worst is first. The nine above are still open.
+
+10. **Should an empty take be refused?** If shinjuku.wav is a finished WAV file with no samples, `build` reports it as `exact`. `timetable` then prints `mamonaku shinjuku desu` and exits with 0, but the station isn't spoken. NOTES.md allows empty fragments.
+11. **Should ditto marks be able to swallow a row?** With a lone `"` as the last cell of both `2,a,desu,"` and `3,a,desu,"`, in a column of notes that no wording uses, row 3 gets no announcement and the exit code is 0. It's valid CSV, with a line break in one cell.
+12. **Should a stopped `timetable` clear away its hidden files?** After 14 of the 30 stops, by Ctrl-C, SIGTERM or SIGHUP, the folder had a file such as `.400.wav.1d29cbe742bfcfe7.saving~`. README.md says to empty the folder, but after `rm monday/*` it looks empty and is still refused, with no word of what's in it.
+13. **Should `timetable` work on a disk with no locks, as on some shared folders?** With the lock made to fail, it creates the folder, writes nothing and exits with 2. If another program holds the lock, as in `flock monday ekiphrase timetable … -o monday`, it waits with no message. That run was stopped after 8 seconds.
+14. **Is the fade enough for a high chime?** A full-scale tone of 2,093 Hz at 16 kHz, cut after 2,294 samples, jumps by 1,775 in its tail. The test that README.md describes allows about 410, but covers only a word and DC. The click that led to the fade was 7,957. Nobody has listened to this one.
+15. **Should columns with no name be ignored?** A spreadsheet's export with two spare columns, `id,wording,stop,,`, is refused with `two columns are called ""`.
+16. **Is the gap during `build`'s save acceptable?** With the save slowed to a second, a recording that was copied to the bank's name in that second was replaced, and `build` exited with 0. README.md names this gap, though rule 7 in NOTES.md says never. The like gap in `timetable` didn't show when tried in the same way.
