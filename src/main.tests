@@ -432,6 +432,26 @@ test "say refuses a damaged bank, and won't write over a good one" with scenario
   })
 }
 
+fn needs_replace(path: Str) -> CommandResult {
+  refused("{path}: it isn't empty, so it won't be replaced without --replace")
+}
+
+fn bank_is_kept(path: Str) -> CommandResult {
+  refused("{path}: it's a phrase bank, so it won't be replaced")
+}
+
+test "listening to a fragment spares its take, and other banks" with scenarios {
+  scenarios.run(main, autostart: false, () => {
+    record("cut.wav", cut_tone, rate: 10000)
+    write_file("line.bank", bank.encode(line_bank()))
+    write_file("other.bank", bank.encode(line_bank()))
+    original = contents("cut.wav")
+    expect run_command("say line.bank です -o cut.wav") == needs_replace("cut.wav")
+    expect run_command("say line.bank です -o other.bank") == bank_is_kept("other.bank")
+    expect contents("cut.wav") == original and contents("other.bank") == contents("line.bank")
+  })
+}
+
 test "whatever fails, an announcement's file is the old one or the whole new one" with scenarios {
   with_bank(() => {
     write_file("out.wav", "old")
