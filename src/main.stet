@@ -45,6 +45,7 @@ data Build {
 data Say {
   out: cli.FileOrDash,  // the WAV file to write
   codes: Bool,          // write the joined codes in place of a WAV file
+  replace: Bool,        // replace a file that isn't empty, unless it's a phrase bank
 }
 
 data Timetable {
@@ -236,7 +237,27 @@ fn load_bank(file: cli.File) -> Bank {
   }
 }
 
-fn write_output(out: cli.FileOrDash, output: [u8]) {
+// The system has said that there's no ordinary file here, or that it's empty, or else that it
+// doesn't begin as a bank and the user has asked to replace it.
+spec fn was_found_expendable(path: Path, may_replace: Bool) -> Bool {
+  any io.stat(asked) returned found {
+    asked == path
+      and if found is some(stat) and stat.kind == :file and stat.size > 0 {
+        may_replace and any io.File.read_exact(file, at, size) returned start {
+          file.name == path.display()
+            and at == 0
+            and size == 4
+            and if start is some(bytes) { bytes != "EKI1".bytes }
+        }
+      }
+  }
+}
+
+fn write_output(out: cli.FileOrDash, output: [u8], may_replace: Bool) {
+  claim before io.save_or_print(path, _) {
+    if path is some(named) { was_found_expendable(named, may_replace) }
+  }
+
   claim before io.save_or_print(path, _) { path == out.path() }
   claim if succeeds { io.save_or_print returned _ }
   claim if succeeds and out.path() is none { io.printed() == output }
@@ -250,7 +271,7 @@ fn say(file: cli.File, wanted: Names, options: Say) {
   spec asked = names.all_normalized(wanted)
 
   // All that's ever written is the announcement that was asked for, from the bank in `file`.
-  claim before write_output(out, output) {
+  claim before write_output(out, output, _) {
     out == options.out and any io.read(path, _) returned saved {
       path == file.path()
         and bank.decode(saved) returns loaded
@@ -259,7 +280,7 @@ fn say(file: cli.File, wanted: Names, options: Say) {
   }
 
   // If `build` saved that file, it's made of the very fragments that were saved.
-  claim before write_output(_, output) {
+  claim before write_output(_, output, _) {
     every io.read(_, _) returned saved {
       every built: Bank {
         if saved == bank.file_bytes(built) { is_announcement(output, built, asked, options.codes) }
@@ -277,7 +298,7 @@ fn say(file: cli.File, wanted: Names, options: Say) {
   }
 
   // The announcement is never written to the bank's file.
-  claim before write_output(out, _) {
+  claim before write_output(out, _, _) {
     if out.file() is some(named) {
       io.is_same_file(file.path(), named.path()) returned false
     } else {
@@ -285,6 +306,7 @@ fn say(file: cli.File, wanted: Names, options: Say) {
     }
   }
 
+  claim before write_output(_, _, may_replace) { may_replace == options.replace }
   claim write_output.calls.size <= 1
   claim if succeeds { write_output returned _ }
   claim never uses files except [files.read, write_output]
@@ -307,7 +329,7 @@ fn say(file: cli.File, wanted: Names, options: Say) {
   }
 
   proof announcement.holds_for_equal_banks(output, loaded, asked, options.codes)
-  write_output(options.out, output)
+  write_output(options.out, output, options.replace)
 }
 
 fn list(file: cli.File) {

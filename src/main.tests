@@ -452,6 +452,25 @@ test "listening to a fragment spares its take, and other banks" with scenarios {
   })
 }
 
+test "say replaces just an empty file, or with --replace one that isn't a bank" (rest: List<u8>)
+    with scenarios {
+  before = concat([each("", "EKI", "EKI1", "EKI2", "RIFF"), rest])
+  (out, flag) = (each("out", "link"), each("", " --replace"))
+  scenarios.run(main, autostart: false, () => {
+    write_file("line.bank", bank.encode(line_bank()))
+    write_file("out", before)
+    main_host().run_function(() => file_details.make_symlink("out", "link"))
+    outcome = run_command("say line.bank です --codes -o {out}{flag}")
+    if before.starts_with("EKI1") {
+      expect outcome == bank_is_kept(out) and contents("out") == before
+    } else if before.is_empty() or not flag.is_empty() {
+      expect outcome == CommandResult {} and contents("out") == line_bank().fragments["です"].bytes
+    } else {
+      expect outcome == needs_replace(out) and contents("out") == before
+    }
+  })
+}
+
 test "whatever fails, an announcement's file is the old one or the whole new one" with scenarios {
   with_bank(() => {
     write_file("out.wav", "old")
