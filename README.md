@@ -18,7 +18,7 @@ Build it with `stet build -o tmp/ekiphrase`. If you have no recordings, test/voi
     shinjuku    0.690   2761
     3 fragments at 16000 Hz
     $ tmp/ekiphrase say tmp/line.bank mamonaku shinjuku desu -o tmp/arrival.wav
-    $ tmp/ekiphrase say tmp/line.bank mamonaku shibuya desu -o tmp/arrival.wav
+    $ tmp/ekiphrase say tmp/line.bank mamonaku shibuya desu -o tmp/next.wav
     ekiphrase: missing from tmp/line.bank: shibuya
 
 - Recordings are mono 16-bit WAV files at one sample rate. Each is named after its file, so 新宿.wav is 新宿. That name has to be in UTF-8.
@@ -27,8 +27,9 @@ Build it with `stet build -o tmp/ekiphrase`. If you have no recordings, test/voi
 - The decoder follows high frequencies poorly, so record at a high rate. One bright voice came out 5 dB above the noise at 8 kHz, 11 dB when resampled to 16 kHz, and 22 dB at 48 kHz.
 - `build` shows each coding's signal-to-noise ratio against the faded recording, tail included. The searched one is used if it's no worse than the greedy one, both with the tail and without.
 - `build` only replaces a bank or an empty file, so forgetting the bank's name after `-o` can't cost you a recording.
+- `say` only replaces an ordinary file that isn't empty if it's given `--replace`, and never replaces a bank. It can't tell a take from an old announcement, so `--replace` will replace either.
 - `say --codes` writes the joined codes for a player, in place of a WAV file, and `-o -` writes to standard output.
-- The exit code is 1 if an announcement, a recording, a bank, a timetable or its folder is refused, and 2 for a wrong command line or a file that can't be read or written.
+- The exit code is 1 if an announcement, a recording, a bank, a timetable or an output is refused, and 2 for a wrong command line or a file that can't be read or written.
 
 On four cores with AVX-512, four hours of 16 kHz speech in 10,000 files takes about 4 seconds to code, and an announcement from that bank takes 0.2 seconds.
 
@@ -116,7 +117,8 @@ Banks
 Announcements
 - `say` writes only the announcement that was asked for, from the bank that it read, and only once. That's the codes of the named fragments and pauses in order, or a WAV file at the bank's rate with the samples that each plays by itself.
 - The pauses are just `+1` to `+60000`, and each is N × rate / 4000 zero bytes, rounded up. Every sample of one is 0, and what's around it sounds the same as without it.
-- `say` writes nothing if a fragment is missing or the bank is refused. Once it has read a good bank that has them all, it refuses only an announcement that's too long for a WAV file.
+- `say` writes nothing if a fragment is missing or the bank is refused. Once it has read a good bank that has them all, it goes on to the output, unless the announcement is too long for a WAV file.
+- Just before it saves, `say` has seen that there's no ordinary file to replace, or that the file is empty, or that it doesn't begin as a bank and `--replace` was given. An output that names a standard stream needs no such look.
 - A WAV file that it makes reads back as the same rate and samples.
 
 Timetables
@@ -131,12 +133,12 @@ All commands
 - No input can cause an overflow or a bad index in the program's own code.
 
 ### Where the proofs stop
-- They start from the parsed command line. They end where a bank's bytes are handed to the library that saves them, and where an announcement's are printed, or handed to the library or to `write_output`, whose one line saves them to a file.
-- Looking at the old file and saving the bank are two steps, so a file that another program puts there during the save itself is still replaced.
+- They start from the parsed command line. They end where a bank's bytes are handed to the library that saves them, and where an announcement's are printed, or handed to the library or to `write_output`, whose last line saves them to a file.
+- Looking at the old file and saving a bank or an announcement are two steps, so a file that another program puts there during the save itself is still replaced.
 - On a disk with neither hard links nor a rename that refuses to replace, such as some shared folders, `timetable` could replace a file that another program has only just created.
 - The tables that `build`, `list` and `timetable` print go wherever the shell sends them, even onto the end of an input.
-- They take as given the decoder's moves (`State.next`), the name of a file that has no extension, how a printed word reaches `say` as an argument (`as_arguments`), the line that's printed for a row (`entry_line`), the one line that asks whether a file is standard output (`is_standard_output`), and which samples are in a WAV file that hasn't the plain 44-byte header.
-- They say what `build` and `timetable` may write, but not that either always succeeds on good input. Nor do they rule out running out of memory.
+- They take as given the decoder's moves (`State.next`), the name of a file that has no extension, how a printed word reaches `say` as an argument (`as_arguments`), the line that's printed for a row (`entry_line`), the one line that asks whether a file is standard output (`is_standard_output`), which outputs name a standard stream (`names_a_stream`), and which samples are in a WAV file that hasn't the plain 44-byte header.
+- They say what `build`, `say` and `timetable` may write, but not that any of them always succeeds on good input. Nor do they rule out running out of memory.
 - Three things are checked as the program runs: that the search's levels stay in range, that each row has an `id` and a `wording` cell, and that a good row's announcement can be made.
 - They rely on the claims of Stet's libraries.
 
@@ -149,5 +151,6 @@ All commands
 - That `timetable` writes a good timetable into a missing or empty folder, that only one of two runs gets the folder, and that a full disk leaves no part of a file.
 - That `build` accepts good recordings, with a slot or other WAV headers too, and refuses those that are truncated, unfinished or in another format. An unfinished one gets through if the samples that its header doesn't count are all zero, or happen to spell a chunk or a tag.
 - That `build` does replace an old bank or an empty file, and writes to devices.
+- That `say` does write to new and empty files, streams, pipes and devices, and to other files with `--replace`.
 - That a bank which is cut short is refused. Damage to more than one byte is left to the checksum, which misses about one case in four billion.
 - That a crash in `build` or `say` leaves the old bank or announcement, or the whole new one.

@@ -1,6 +1,7 @@
 // The command line, and all of the program's reading and writing.
 import cli
 import cores
+import file_details
 import io
 import system
 import ./announcement { is_announcement }
@@ -62,6 +63,8 @@ Timetable is cli.Cli { out as "-o --out FOLDER" }
 data Refusal { message: Text }
 data Refusals { messages: List<Text> }
 
+type OldContents = nothing | bank | other
+
 data CodedFile { rate: wav.SampleRate, fragment: Fragment, row: report.Row }
 
 fn is_standard_output(file: cli.File) -> Bool { io.is_same_file(file.path(), "/dev/stdout") }
@@ -74,12 +77,18 @@ fn refuse_to_overwrite(input: cli.File, out: cli.File) {
   if io.is_same_file(input.path(), out.path()) { fail overwriting(input) }
 }
 
-fn refuse_to_replace_non_bank(out: cli.File) {
-  stat = io.stat(out.path()) else return
-  if stat.kind != :file or stat.size == 0 { return }
+// What would be lost by saving to `out`. Only an ordinary file has anything to lose.
+fn contents_at(out: cli.File) -> OldContents {
+  stat = io.stat(out.path()) else return :nothing
+  if stat.kind != :file or stat.size == 0 { return :nothing }
   start = io.open(out.path()).read_exact(0, bank.magic.size)
-  if start is some(bytes) and bytes == bank.magic.bytes { return }
-  fail Refusal { message: "{out.text()}: it isn't a phrase bank, so it won't be replaced" }
+  if start is some(bytes) and bytes == bank.magic.bytes { :bank } else { :other }
+}
+
+fn refuse_to_replace_non_bank(out: cli.File) {
+  if contents_at(out) is :other {
+    fail Refusal { message: "{out.text()}: it isn't a phrase bank, so it won't be replaced" }
+  }
 }
 
 // The file was read, and held a recording at this rate. The fragment is the chosen coding of as
@@ -237,6 +246,30 @@ fn load_bank(file: cli.File) -> Bank {
   }
 }
 
+const stream_names: List<Text> = [
+  "/dev/stdout", "/dev/fd/1", "/proc/self/fd/1",
+  "/dev/stderr", "/dev/fd/2", "/proc/self/fd/2",
+]
+
+// These are written in order and never replaced, even if the shell has sent them to a file. That
+// file's own name would replace it, so `is_standard_output` won't do here.
+fn names_a_stream(out: cli.File) -> Bool {
+  if stream_names.has(out.text()) { return true }
+  io.stat_no_follow(out.path())?.kind == :link
+    and stream_names.has(system.decode_file_name(file_details.link_target(out.path())))
+}
+
+fn refuse_to_lose_contents(out: cli.File, may_replace: Bool) {
+  reason = match contents_at(out) {
+    :nothing => return
+    :bank => "it's a phrase bank, so it won't be replaced"
+    :other if may_replace => return
+    :other => "it isn't empty, so it won't be replaced without --replace"
+  }
+
+  fail Refusal { message: "{out.text()}: {reason}" }
+}
+
 // The system has said that there's no ordinary file here, or that it's empty, or else that it
 // doesn't begin as a bank and the user has asked to replace it.
 spec fn was_found_expendable(path: Path, may_replace: Bool) -> Bool {
@@ -255,14 +288,22 @@ spec fn was_found_expendable(path: Path, may_replace: Bool) -> Bool {
 
 fn write_output(out: cli.FileOrDash, output: [u8], may_replace: Bool) {
   claim before io.save_or_print(path, _) {
-    if path is some(named) { was_found_expendable(named, may_replace) }
+    if out.file() is some(named) {
+      names_a_stream(named) returned true or was_found_expendable(named.path(), may_replace)
+    } else {
+      path is none
+    }
   }
 
   claim before io.save_or_print(path, _) { path == out.path() }
   claim if succeeds { io.save_or_print returned _ }
   claim if succeeds and out.path() is none { io.printed() == output }
-  claim never uses files except [io.save_or_print]
+  claim never uses files except [files.read, io.save_or_print]
   claim never uses Stdout except [io.save_or_print]
+
+  if out.file() is some(named) and not names_a_stream(named) {
+    refuse_to_lose_contents(named, may_replace)
+  }
 
   io.save_or_print(out.path(), add => add(output))
 }

@@ -174,10 +174,10 @@ test "build replaces just the files that are empty or begin as a bank" (rest: Li
 }
 
 test "a file that can't be read is left alone, since it may not be a bank" with scenarios {
-  with_recordings(() => {
+  with_bank(() => {
     write_file("out", "EKI1 old")
     main_host().run_function(() => file_details.chmod("out", 0o200))
-    expect run_command("build pause.wav -o out")
+    expect run_command("{each("build pause.wav", "say bank pause --replace")} -o out")
       == CommandResult { exit_code: 2, stderr: "ekiphrase: \"out\": access is denied\n" }
     expect contents("out") == "EKI1 old".bytes
   })
@@ -374,7 +374,7 @@ fn with_bank(scene: fn()) {
 }
 
 fn said(words: Str) -> List<i16> {
-  expect run_command("say bank {words} -o out.wav") == CommandResult {}
+  expect run_command("say bank {words} --replace -o out.wav") == CommandResult {}
   audio = wav.decode(contents("out.wav"))
   expect audio.rate == 8000
   audio.samples
@@ -414,7 +414,8 @@ test "a voicing mark may be typed apart from its kana" with scenarios {
 test "an announcement with a missing fragment is refused whole" with scenarios {
   with_bank(() => {
     write_file("old.wav", "old")
-    for out in ["old.wav", "new.wav", "-"] {
+    write_file("old.bank", "EKI1 old")
+    for out in ["old.wav", "old.wav --replace", "old.bank", "new.wav", "-"] {
       expect run_command("say bank 新宿 渋谷 です 品川 -o {out}")
         == refused("missing from bank: 渋谷, 品川")
     }
@@ -427,7 +428,7 @@ test "say refuses a damaged bank, and won't write over a good one" with scenario
   with_bank(() => {
     write_file("cut", contents("bank")[..40])
     expect run_command("say cut 新宿 -o -") == refused("cut: the bank is damaged or cut short")
-    expect run_command("say bank 新宿 -o bank")
+    expect run_command("say bank 新宿 -o bank{each("", " --replace")}")
       == refused("bank: the output would overwrite this input")
   })
 }
@@ -448,7 +449,11 @@ test "listening to a fragment spares its take, and other banks" with scenarios {
     original = contents("cut.wav")
     expect run_command("say line.bank です -o cut.wav") == needs_replace("cut.wav")
     expect run_command("say line.bank です -o other.bank") == bank_is_kept("other.bank")
+    expect run_command("say line.bank です --replace -o other.bank") == bank_is_kept("other.bank")
     expect contents("cut.wav") == original and contents("other.bank") == contents("line.bank")
+
+    expect run_command("say line.bank です --replace -o cut.wav") == CommandResult {}
+    expect wav.decode(contents("cut.wav")).samples == line_bank().fragments["です"].play()
   })
 }
 
@@ -474,7 +479,7 @@ test "say replaces just an empty file, or with --replace one that isn't a bank" 
 test "whatever fails, an announcement's file is the old one or the whole new one" with scenarios {
   with_bank(() => {
     write_file("out.wav", "old")
-    check_all_or_nothing("say bank です pause -o out.wav")
+    check_all_or_nothing("say bank です pause --replace -o out.wav")
   })
 }
 
@@ -599,7 +604,7 @@ test "each file is what say makes of the words that were printed for it" with sc
     expect names_in("monday").size == 6
     for printed in monday_listing.lines() {
       [id, _, words] = printed.split('\t').list() else panic("a row has three fields")
-      expect run_command("say line.bank {words} -o said{flag}") == CommandResult {}
+      expect run_command("say line.bank {words} --replace -o said{flag}") == CommandResult {}
       expect contents("monday/{id}.{extension}") == contents("said")
     }
 

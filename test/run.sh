@@ -61,6 +61,28 @@ for out in /dev/stdout -; do
   [ "$(cat err)" = "ekiphrase: own.bank: the output would overwrite this input" ]
 done
 
+# An announcement spares a take, also one that the shell has opened as standard output.
+for out in take.wav link.bank; do
+  code=0
+  "$PROGRAM" say line.bank desu -o "$out" >> take.wav 2> err || code=$?
+  cmp take.wav recordings/desu.wav
+  [ "$code" = 1 ]
+  [ "$(cat err)" = "ekiphrase: $out: it isn't empty, so it won't be replaced without --replace" ]
+done
+
+# A stream needs no --replace, though it goes to the end of a file. Nor does a device or a pipe.
+"$PROGRAM" say line.bank desu -o said.wav
+ln -s /dev/stdout printed
+for out in - /dev/stdout /dev/fd/1 /proc/self/fd/1 printed /dev/stderr /dev/fd/2 /proc/self/fd/2; do
+  cp take.wav joined
+  "$PROGRAM" say line.bank desu -o "$out" >> joined 2>&1
+  cat take.wav said.wav | cmp - joined
+done
+"$PROGRAM" say line.bank desu -o /dev/null
+timeout 60 cmp slow.wav said.wav &
+timeout 60 "$PROGRAM" say line.bank desu -o slow.wav
+wait $!
+
 # A name in Shift JIS is refused, since nobody could ask for it. This one is 新宿.
 shinjuku=$(printf '\220V\217h.wav')
 cp recordings/shinjuku.wav "$shinjuku"
