@@ -31,6 +31,7 @@
 - `build` replaces an ordinary file only if it's empty or begins with `EKI1`, however damaged the rest is. Any other is refused as not a phrase bank, even if it's also an input, or is reached by a link or by `/dev/stdout`. One that has bytes but can't be read is left alone, with exit code 2.
 - `say` tells a bank in the same way, and also leaves a file that it can't read alone, with exit code 2. It looks at the old file last, so any other refusal is reported first. Only a refusal that `--replace` would lift mentions it.
 - `say` writes to standard output or standard error wherever the shell has sent it, with no look at that file. They're `-`, `/dev/stdout`, `/dev/stderr`, `/dev/fd/N` and `/proc/self/fd/N` for N of 1 or 2, or a link straight to one of those paths. Any other name for that file is checked as an ordinary one.
+- If two runs of `say` save under one new name at once, the later is checked against the earlier's file. A `build` that meets `say` creating that name writes nothing, and exits with 2.
 - `build` prints its report after it has saved the bank, so the bank stays if the report can't be printed. It prints none if the bank itself goes to standard output, as with `-o /dev/stdout`.
 - A recording is shortened even if only its tail is too long for the slot. Tails vary in length, so a shortened fragment may have fewer than N bytes, and nothing pads it.
 - A recording is checked whole before it's shortened, so a flaw in the part that would be lost still refuses it.

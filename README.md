@@ -118,7 +118,7 @@ Announcements
 - `say` writes only the announcement that was asked for, from the bank that it read, and only once. That's the codes of the named fragments and pauses in order, or a WAV file at the bank's rate with the samples that each plays by itself.
 - The pauses are just `+1` to `+60000`, and each is N × rate / 4000 zero bytes, rounded up. Every sample of one is 0, and what's around it sounds the same as without it.
 - `say` writes nothing if a fragment is missing or the bank is refused. Once it has read a good bank that has them all, it goes on to the output, unless the announcement is too long for a WAV file.
-- Just before it saves, `say` has seen that there's no ordinary file to replace, or that the file is empty, or that it doesn't begin as a bank and `--replace` was given. An output that names a standard stream needs no such look.
+- `say` either saves by a call that fails if the name is taken, or has just seen that there's no ordinary file to replace, or that the file is empty, or that it doesn't begin as a bank and `--replace` was given. An output that names a standard stream needs no such look.
 - A WAV file that it makes reads back as the same rate and samples.
 
 Timetables
@@ -134,8 +134,8 @@ All commands
 
 ### Where the proofs stop
 - They start from the parsed command line. They end where a bank's bytes are handed to the library that saves them, and where an announcement's are printed, or handed to the library or to `write_output`, whose last line saves them to a file.
-- Looking at the old file and saving a bank or an announcement are two steps, so a file that another program puts there during the save itself is still replaced.
-- On a disk with neither hard links nor a rename that refuses to replace, such as some shared folders, `timetable` could replace a file that another program has only just created.
+- Looking at the old file and saving a bank or an announcement are two steps, so a file that another program puts there during the save itself is still replaced. `say` has no such gap if the name was new.
+- On a disk with neither hard links nor a rename that refuses to replace, such as some shared folders, `say` or `timetable` could replace a file that another program has only just created.
 - The tables that `build`, `list` and `timetable` print go wherever the shell sends them, even onto the end of an input.
 - They take as given the decoder's moves (`State.next`), the name of a file that has no extension, how a printed word reaches `say` as an argument (`as_arguments`), the line that's printed for a row (`entry_line`), the one line that asks whether a file is standard output (`is_standard_output`), which outputs name a standard stream (`names_a_stream`), and which samples are in a WAV file that hasn't the plain 44-byte header.
 - They say what `build`, `say` and `timetable` may write, but not that any of them always succeeds on good input. Nor do they rule out running out of memory.

@@ -286,6 +286,13 @@ spec fn was_found_expendable(path: Path, may_replace: Bool) -> Bool {
   }
 }
 
+// Returns false if the name is taken, even by a file that arrives during the save.
+fn save_if_new(out: cli.File, output: [u8]) -> Bool {
+  if io.exists(out.path()) { return false }
+  io.save_new(out.path(), output) catch io.Error { reason: :exists, .. } { return false }
+  true
+}
+
 fn write_output(out: cli.FileOrDash, output: [u8], may_replace: Bool) {
   claim before io.save_or_print(path, _) {
     if out.file() is some(named) {
@@ -296,12 +303,14 @@ fn write_output(out: cli.FileOrDash, output: [u8], may_replace: Bool) {
   }
 
   claim before io.save_or_print(path, _) { path == out.path() }
-  claim if succeeds { io.save_or_print returned _ }
+  claim before io.save_new(path, saved, _) { out.path() == path and saved == output }
+  claim if succeeds { (io.save_new returned _) or (io.save_or_print returned _) }
   claim if succeeds and out.path() is none { io.printed() == output }
-  claim never uses files except [files.read, io.save_or_print]
+  claim never uses files except [files.read, io.save_new, io.save_or_print]
   claim never uses Stdout except [io.save_or_print]
 
   if out.file() is some(named) and not names_a_stream(named) {
+    if save_if_new(named, output) { return }
     refuse_to_lose_contents(named, may_replace)
   }
 

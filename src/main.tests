@@ -476,9 +476,19 @@ test "say replaces just an empty file, or with --replace one that isn't a bank" 
   })
 }
 
+test "say doesn't replace what another run saves under the same new name" with scenarios {
+  (first, second) = each(
+    ("say bank です -o out", "say bank pause -o out"),
+    ("say bank です --replace -o out", "build pause.wav -o out"),
+  )
+
+  // A build that meets say's unfinished save gives way to it, and writes nothing.
+  with_bank(() => check_concurrent(first, second, busy: ["busy"]))
+}
+
 test "whatever fails, an announcement's file is the old one or the whole new one" with scenarios {
   with_bank(() => {
-    write_file("out.wav", "old")
+    if each(false, true) { write_file("out.wav", "old") }
     check_all_or_nothing("say bank です pause --replace -o out.wav")
   })
 }
