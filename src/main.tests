@@ -107,6 +107,19 @@ test "recordings that are too short for two fades are coded too" with scenarios 
   })
 }
 
+test "a recording with no samples is refused" with scenarios {
+  option = each("", " --max-bytes 1")
+  scenarios.run(main, autostart: false, () => {
+    record("short.wav", List.filled(41, i16(16705)), rate: 10000)
+    record("two.wav", [16705, 16705], rate: 10000)
+    record("none.wav", [], rate: 10000)
+    write_file("empty.bank", "")
+    expect run_command("build short.wav two.wav none.wav{option} -o empty.bank")
+      == refused("none.wav: the recording has no samples")
+    expect contents("empty.bank") == []
+  })
+}
+
 test "a recording with 5 ms of silence at each end is coded as it is" with scenarios {
   scenarios.run(main, autostart: false, () => {
     record("padded.wav", padded_tone(), rate: 10000)
