@@ -92,13 +92,14 @@ fn refuse_to_replace_non_bank(out: cli.File) {
 }
 
 // The file was read, and held a recording at this rate. The fragment is the chosen coding of as
-// much of that recording as fits, once it's faded.
+// much of that recording as fits, once it's faded, which is at least one sample.
 spec fn was_coded(file: cli.File, max_bytes: SlotSize?, rate: Int, fragment: Fragment) -> Bool {
   any io.read(path, _) returned contents {
     path == file.path()
       and wav.decode(contents) returns recording
       and recording.rate == rate
       and slot.fit(recording, max_bytes) returns _
+      and slot.fit(recording, max_bytes).audio.samples.size > 0
       and slot.fit(recording, max_bytes).coding.fragment == fragment
   }
 }
@@ -184,6 +185,11 @@ fn build(files: Recordings, options: Build) {
     if options.max_bytes is some(limit) {
       every entry in built.fragments.entry_list() { entry.value.bytes.size <= limit }
     }
+  }
+
+  // No word can drop out of an announcement.
+  claim before save_bank(_, built) {
+    every entry in built.fragments.entry_list() { entry.value.bytes.size > 0 }
   }
 
   // Every name stands for bytes that are UTF-8, so it can be typed.

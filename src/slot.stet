@@ -44,6 +44,9 @@ pub fn fit(take recording: Audio, max_bytes: SlotSize?) -> Fitted {
 
   claim if max_bytes is some(limit) { result.audio.samples.size >= min(full_size, 4 * limit - 54) }
 
+  // Even the smallest slot keeps something.
+  claim if full_size > 0 { result.audio.samples.size > 0 }
+
   room = max_bytes else return fade_and_code(recording)
 
   // The tail needs room too. Each cut moves the fade, and gets a tail that may be longer or shorter
