@@ -20,6 +20,7 @@
 14. A fragment that already fits is byte for byte what it is without `--max-bytes`.
 15. No recording is refused for being too long for the slot.
 16. `say` never replaces a bank, and replaces no other file's contents without `--replace`.
+17. Every fragment that `build` saves has at least one sample of its recording.
 
 ## Other rules
 - Recordings are WAV files of mono 16-bit PCM, all at one sample rate. Others are refused, not converted.
@@ -37,7 +38,7 @@
 - A recording is checked whole before it's shortened, so a flaw in the part that would be lost still refuses it.
 - The output that `-o` gives, even as `-`, is refused if it's one of the command's inputs.
 - A refused announcement names every fragment that's missing.
-- An empty recording makes an empty fragment. But a WAV file that declares no samples is refused if it isn't the size that its header gives, since that's what an interrupted recorder leaves.
+- A WAV file that declares no samples is called damaged, and not empty, if it isn't the size that its header gives, since that's what an interrupted recorder leaves.
 - A WAV file is refused if more sound could follow the samples that its header counts. Only whole chunks of other kinds may follow them, and then zeros or an ID3v1 tag.
 - A pause of N milliseconds is N × rate / 4000 zero bytes, rounded up. A word such as `+0`, `+05` or `+60001` isn't a pause, so it's missing unless the bank has it.
 - In wordings and timetables, spaces, full-width spaces, tabs, CR and LF separate words, and nothing else does. They're ignored around cells, quoted or not, around names, and before a comment's `#`. A full-width space counts as a plain one in a column's name.

@@ -22,6 +22,7 @@ Build it with `stet build -o tmp/ekiphrase`. If you have no recordings, test/voi
     ekiphrase: missing from tmp/line.bank: shibuya
 
 - Recordings are mono 16-bit WAV files at one sample rate. Each is named after its file, so 新宿.wav is 新宿. That name has to be in UTF-8.
+- A recording with no samples is refused. One of silence is accepted, so `build` won't notice a take in which nothing was said. An older bank may have an empty fragment, which plays as nothing.
 - The word `+N` is N milliseconds of silence, from `+1` to `+60000`, unless the bank has a fragment of that name.
 - `build` fades each recording in and out over 5 ms before coding it, so a take that's cut close doesn't click. The files aren't changed. To keep a voice's very start and end, leave 5 ms of silence around it.
 - The decoder follows high frequencies poorly, so record at a high rate. One bright voice came out 5 dB above the noise at 8 kHz, 11 dB when resampled to 16 kHz, and 22 dB at 48 kHz.
@@ -108,6 +109,7 @@ Slots
 
 Banks
 - The bank that `build` saves has the recordings' rate, one fragment under each recording's name, and nothing else. That fragment is the chosen coding of the recording, after any cut and the fade. Nothing is saved if any recording is refused.
+- Every fragment that `build` saves has at least one sample of its recording, however small the slot.
 - Just before it saves, `build` has seen that there's no ordinary file to replace, or that the file is empty or begins with a bank's four opening bytes.
 - A recording whose file has an extension is named after that file, without its folder or its last extension, in Unicode's form NFC.
 - No bank is saved with a name that isn't UTF-8.

@@ -1,5 +1,5 @@
 // Codes a recording both ways, measures what each would play, and chooses between them.
-import ./decoder { Code, sound }
+import ./decoder { Code, rest, sound, state_after }
 import ./distortion { error_up_to, squared_error }
 import ./fragment { Fragment, has_short_quiet_tail }
 import ./greedy
@@ -20,6 +20,17 @@ pub fn encode(recording: [i16]) -> Coding {
   claim has_short_quiet_tail(unpacked(result.fragment.bytes), recording.size)
   claim if recording.is_empty() { result.fragment.bytes.is_empty() }
 
+  // One sample is silent once it's faded, so it needs no tail, and fits in any slot.
+  claim if recording.size == 1 and recording[0] == 0 { result.fragment.bytes.size == 1 } by {
+    if recording.size == 1 and recording[0] == 0 {
+      first_code(greedy.encode(recording), fallback, recording)
+      first_code(search.encode(recording), searched, recording)
+      prove greedy.is_nearest(rest, greedy.encode(recording)[0], 0)
+      prove rest.next(0).level == 0
+      prove state_after(greedy.encode(recording)) == rest
+    }
+  }
+
   // The searched coding isn't passed over unless it's worse, and `method` says which was used.
   claim (result.method == :searched) == is_no_worse(searched, fallback, recording)
   claim result.fragment == if result.method == :searched { searched } else { fallback }
@@ -29,6 +40,22 @@ pub fn encode(recording: [i16]) -> Coding {
     fallback: Fragment.with_tail(greedy.encode(recording)),
     recording: recording,
   )
+}
+
+// A code plays one silent sample exactly just when it leaves the decoder at rest.
+proof fn first_code(voice: [Code], fragment: Fragment, recording: [i16]) {
+  require voice.size == 1, voice.is_prefix_of(unpacked(fragment.bytes))
+  require recording.size == 1, recording[0] == 0
+
+  claim state_after(voice) == rest.next(voice[0])
+  claim (error_up_to(1, sound(unpacked(fragment.bytes)), recording) <= 0)
+    == (state_after(voice) == rest)
+
+  codes = unpacked(fragment.bytes)
+  prove codes[..1] == voice
+  prove sound(codes)[0] == state_after(codes[..1]).level
+  prove state_after(voice) == rest.next(voice[0])
+  prove (rest.next(voice[0]).level == 0) == (rest.next(voice[0]) == rest)
 }
 
 spec fn is_no_worse(fragment: Fragment, rival: Fragment, recording: [i16]) -> Bool {

@@ -32,6 +32,7 @@ pub fn Fragment.with_tail(voice: [Code]) -> Fragment {
   claim voice.is_prefix_of(unpacked(result.bytes))
   claim has_short_quiet_tail(unpacked(result.bytes), voice.size)
   claim if voice.is_empty() { result.bytes.is_empty() }
+  claim if state_after(voice) == rest { result.bytes.size == voice.size.ceil_div(4) }
 
   var state = rest
   for at, code in voice {
@@ -47,7 +48,10 @@ pub fn Fragment.with_tail(voice: [Code]) -> Fragment {
     invariant codes.size + tail.codes_left(state) <= (voice.size + tail.max_codes).round_up(4)
     invariant tail.swing(state) <= limit
     invariant every at in voice.size..codes.size { Int(sound(codes)[at]).abs() <= limit }
-    invariant if voice.is_empty() { codes.is_empty() }
+    invariant if state_after(voice) == rest {
+      state == rest and codes.size <= voice.size.round_up(4)
+    }
+
     decreases voice.size + max_tail_codes - codes.size
 
     code = tail.next_code(state)

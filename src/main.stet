@@ -101,6 +101,7 @@ spec fn was_coded(file: cli.File, max_bytes: SlotSize?, rate: Int, fragment: Fra
       and slot.fit(recording, max_bytes) returns _
       and slot.fit(recording, max_bytes).audio.samples.size > 0
       and slot.fit(recording, max_bytes).coding.fragment == fragment
+      and fragment.bytes.size > 0
   }
 }
 
@@ -108,13 +109,19 @@ fn code_file(name: Str, file: cli.File, max_bytes: SlotSize?) -> CodedFile {
   claim if succeeds { was_coded(file, max_bytes, result.rate, result.fragment) }
 
   // The slot has no bearing on whether a recording is refused.
-  claim succeeds == any io.read(_, _) returned contents { wav.decode(contents) succeeds }
+  claim succeeds == any io.read(_, _) returned contents {
+    wav.decode(contents) returns decoded and decoded.samples.size > 0
+  }
 
   recording = wav.decode(io.read(file.path())) catch wav.Problem(problem) {
     fail Refusal { message: "{file.text()}: {problem.message}" }
   }
 
   full_size = recording.samples.size
+  if full_size == 0 {
+    fail Refusal { message: "{file.text()}: the recording has no samples" }
+  }
+
   slot.Fitted { audio, coding } = slot.fit(recording, max_bytes)
   row = report.coding_row(name, full_size, audio.samples, coding)
   CodedFile { rate: audio.rate, fragment: coding.fragment, row }

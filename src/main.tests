@@ -89,18 +89,18 @@ test "both codings are measured against the faded recording" with scenarios {
   })
 }
 
-test "recordings that are too short for two fades are coded too" with scenarios {
+test "recordings that are silent, or too short for two fades, are coded too" with scenarios {
   scenarios.run(main, autostart: false, () => {
     record("short.wav", List.filled(41, i16(16705)), rate: 10000)
     record("two.wav", [16705, 16705], rate: 10000)
-    record("none.wav", [], rate: 10000)
+    record("quiet.wav", List.filled(300, i16(0)), rate: 10000)
     write_file("empty.bank", "")
-    expect run_command("build short.wav two.wav none.wav -o empty.bank") == CommandResult {
+    expect run_command("build short.wav two.wav quiet.wav -o empty.bank") == CommandResult {
       stdout: """
         fragment  samples  tail   greedy  searched  used
         short          41    19  12.4 dB   14.6 dB  searched
         two             2     2    exact     exact  searched
-        none            0     0    exact     exact  searched
+        quiet         300     0    exact     exact  searched
 
         """,
     }

@@ -106,7 +106,7 @@ recordings = {
     "shrill": [32767, -32768] * 5000,
     "pinned": [-32768] * 999,
     "click": [32767],
-    "empty": [],
+    "silent": [0],
 }
 # These stop all through a word, so they're cut off at many levels and slopes.
 word = voice.speak("chiba")
@@ -189,6 +189,11 @@ while len(tried) < 4 * len(SMALL_MOVES) or state != REST or len(codes) % 4:
 packed = bytes(sum(codes[at + i] << 2 * i for i in range(4)) for at in range(0, len(codes), 4))
 pathlib.Path("wander.bank").write_bytes(write_bank("wander", packed))
 assert listen("wander.bank", "wander") == play(packed)
+
+# An older bank may have an empty fragment, which plays as nothing.
+pathlib.Path("hollow.bank").write_bytes(write_bank("empty", b""))
+assert listen("hollow.bank", "empty") == []
+assert listen("hollow.bank", "+1", "empty", "+1") == [0] * 32
 
 # An older bank may have a name in Shift JIS, with its bad bytes escaped. It still plays, and isn't
 # taken for another.

@@ -105,7 +105,7 @@ def csv_line(cells):
 known = {nfc(prefix + word + suffix) for word in IN_CELLS for prefix, suffix in ATTACHED}
 known |= {"\U0010fe90", "0時", "5時", "9時", "5分", "59分"}
 for name in sorted(known):
-    voice.save(f"{name}.wav", [draw.randint(-9000, 9000) for _ in range(draw.randint(0, 99))])
+    voice.save(f"{name}.wav", [draw.randint(-9000, 9000) for _ in range(draw.randint(1, 99))])
 assert run("build", *(f"{name}.wav" for name in known), "-o", "bank").returncode == 0
 
 accepted = 0
