@@ -617,6 +617,19 @@ test "a malformed file is refused at its first problem, and a missing one gives 
   })
 }
 
+test "ditto marks don't swallow a train" with scenarios {
+  day = each(
+    "id,wording,stops,note\n1M,stops,新宿,rapid\n2M,stops,中野,\"\n3M,stops,新宿,\"\n",
+    "id,wording,note,stops\n1M,stops,rapid,新宿\n2M,stops,\",中野\n3M,stops,\",新宿\n",
+  )
+
+  with_timetable(day, () => {
+    write_file("wordings.txt", "stops: \{stops/+200} です\n")
+    expect run_command(announce)
+      == refused("day.csv: line 3: a quote runs over a line break, and may be a ditto mark")
+  })
+}
+
 fn names_in(folder: Path) -> List<Text> { main_host().run_function(() => io.list_names(folder)) }
 
 test "each file is what say makes of the words that were printed for it" with scenarios {
