@@ -149,7 +149,7 @@ All commands
 - That the search finds good codes, on synthetic voices only. It doesn't promise the best coding there is. It's compared with the greedy coder and with a plain version, also on words that span several of its windows, where the seams may add no more than 3% to the error.
 - That the fade is enough to stop a click. On a word that's cut at many places, and on DC offsets, the level after the voice falls no faster than from full scale to silence in 5 ms.
 - The command line, messages and reports, including the list of shortened recordings, and that an announcement's file gets the bytes that were made for it.
-- How wordings, CSV and times are read, which words a row comes to, and that every problem is reported. test/timetable.py compares the words, the files and the problems with a model of its own and with `say`, on 300 drawn timetables.
+- How wordings, CSV and times are read, which words a row comes to, and that every problem is reported. test/timetable.py compares the words, the files and the problems with a model of its own and with `say`, on 400 drawn timetables.
 - That `timetable` writes a good timetable into a missing or empty folder, that only one of two runs gets the folder, and that a full disk leaves no part of a file.
 - That `build` accepts good recordings, with a slot or other WAV headers too, and refuses those that are truncated, unfinished or in another format. An unfinished one gets through if the samples that its header doesn't count are all zero, or happen to spell a chunk or a tag.
 - That `build` does replace an old bank or an empty file, and writes to devices.

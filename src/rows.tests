@@ -44,6 +44,25 @@ test "a malformed row is refused, with its line" {
   expect problem("{start}d,{each("e\"", "\"e\"f", "\"e\" \"f\"", "e\rf")}\ng\n").starts_with("4: ")
 }
 
+table Typed    | text: Str {
+  word         | "a"
+  nothing      | ""
+  ditto        | "\""
+  padded_ditto | " \" \t\u{3000}"
+}
+
+test "every typed row is read, or else the file is refused" (notes: List<[Typed; 2]>) {
+  end = each("\n", "\r\n")
+  var file = "id,first,wording,last{end}"
+  for at, note in notes { file.add("{at},{note[0].text},w,{note[1].text}{end}") }
+  rows = decode(file) catch _ {
+    expect notes.any(note => note.any(typed => typed.text.has('"')))
+    return
+  }
+
+  expect rows.map(row => row.id) == List.filled_by(notes.size, at => "{at}")
+}
+
 test "bytes that aren't UTF-8 are refused, unless an earlier line is" {
   shift_jis: [u8; 2] = [0x90, 'V']
   expect problem(concat(["id,wording\na,b\n", shift_jis, "\nc"])) == "3: it isn't UTF-8"

@@ -16,6 +16,7 @@ BLANKS = " \u3000\t\r\n"
 PLAIN = ["a", "じ", "し\u3099", "+7", "+5", "+60", "\U0010fe90"]
 IN_CELLS = ["a", "し", "し\u3099", "5", "[a]", "{x}", 'a,"a']
 ATTACHED = [("", ""), ("+", ""), ("", "\u3099")]
+DITTO = re.compile(r"[ \u3000\t]*(\r?\n|,.*\n)")
 TIMES = ["9:05", "09:00", "24:05:59", "0:00", "29:59"]
 
 
@@ -94,10 +95,15 @@ def draw_cell(counts):
     return gap(BLANKS, 1).join(sometimes(IN_CELLS, ["c", "d"]) for _ in range(count))
 
 
-def csv_line(cells):
+def csv_line(cells, line, dittos):
+    """Adds `line` to `dittos` if one of the row's quotes may be a ditto mark."""
     def spelled(cell):
         if re.search('[",\r\n]', cell) or draw.random() < 0.3:
-            cell = '"' + gap(BLANKS) + cell.replace('"', '""') + gap(BLANKS) + '"'
+            while DITTO.match(inside := gap(BLANKS) + cell + gap(BLANKS)):
+                if draw.random() < mistakes:
+                    dittos.append(line)
+                    break
+            cell = '"' + inside.replace('"', '""') + '"'
         return gap() + cell + gap()
     return ",".join(map(spelled, cells)) + draw.choice(["\n", "\r\n"])
 
@@ -109,14 +115,16 @@ for name in sorted(known):
 assert run("build", *(f"{name}.wav" for name in known), "-o", "bank").returncode == 0
 
 accepted = 0
-for day in range(300):
+for day in range(400):
     mistakes = draw.choice([0, 0.02, 0.2])
     wordings = {name: draw_wording() for name in "pqr"}
     header = draw.sample(["id", "wording", "x", "y", "t"], 5)
-    text = draw.choice(["", "\ufeff"]) + csv_line(header)
+    dittos = []
+    text = draw.choice(["", "\ufeff"]) + csv_line(header, 1, dittos)
     announcements, seen, bad, missing = {}, set(), [], {}
     for number in range(draw.randint(1, 5)):
-        text += sometimes([""], ["\n", csv_line(["", ""])])
+        if draw.random() < mistakes:
+            text += csv_line([""] * draw.randint(1, 2), text.count("\n") + 1, dittos)
         line = text.count("\n") + 1
         cells = {
             "id": sometimes([f"{number}M"], ["0m", "a.b", ""]),
@@ -125,7 +133,7 @@ for day in range(300):
             "y": draw_cell([0, 1, 2]),
             "t": sometimes(TIMES, ["", "30:00", "9:5"]),
         }
-        text += csv_line(cells[column] for column in header)
+        text += csv_line([cells[column] for column in header], line, dittos)
         row_id = cells["id"]
         words, is_bad = expand(wordings.get(cells["wording"], ""), cells)
         if is_bad or not re.fullmatch(r"[\w-]{1,64}", row_id, re.A) or row_id.lower() in seen:
@@ -142,8 +150,11 @@ for day in range(300):
     folder = pathlib.Path(f"day{day}")
     done = run("timetable", "bank", "wordings", "day.csv", "-o", folder, *flags)
     context = (wordings, text, done)
-    if bad or missing:
+    if dittos or bad or missing:
         assert (done.returncode, done.stdout) == (1, b"") and not folder.exists(), context
+        if dittos:
+            assert re.fullmatch(f".*: line {dittos[0]}: .*ditto mark\n", done.stderr.decode()), context
+            continue
         said = re.findall(r'line (\d+): id "(.*?)": (?:missing from the bank: (.*))?', done.stderr.decode())
         assert [(line, row_id) for line, row_id, name in said if not name] == bad, context
         assert [(name, row_id) for _, row_id, name in said if name] == list(missing.items()), context
@@ -159,4 +170,4 @@ for day in range(300):
     assert (done.returncode, done.stdout.decode(), done.stderr) == (0, listing, b""), context
     assert len(list(folder.iterdir())) == len(announcements), context
 
-assert 75 < accepted < 225
+assert 100 < accepted < 300
