@@ -46,6 +46,7 @@
 - A wording with nothing after its colon is malformed. So are spaces inside braces, as in `{ platform }` or `{train name}`.
 - A word is put in NFC again once text has been attached to it.
 - A row whose cells are all empty is skipped however many it has, even before the header. A quote inside an unquoted cell is malformed, and so is a CR by itself outside quotes. A row's line is the one that it begins on.
+- For ditto marks, a line break is LF or CR LF, and not a CR by itself. The rule also covers the header, and a row that would be skipped as empty. A quote that's never closed is reported as that, and not as a ditto mark.
 - Of two rows with the same id, the later is the bad one. A bad row gives all of its reasons, and the fragments that it's known to need are still checked.
 - A row that's too long for a WAV file is bad unless `--codes` is given, with `-o` or without.
 - `timetable` reads the bank, the wordings and the timetable in that order, and stops at the first that's unreadable or malformed. A folder that's refused is reported along with any bad rows.

@@ -63,6 +63,8 @@ This writes monday/901M.wav and monday/2359M.wav, or .codes files with `--codes`
 
 Both files are UTF-8, with or without a byte order mark, and are taken in NFC. The timetable is CSV, with distinct column names that include `id` and `wording`. An id is 1 to 64 ASCII letters, digits, `-` or `_`, and no two may be equal, ignoring case. Each line of the wordings has a distinct one-word name, a colon and words. Blank lines, lines that begin with `#` and empty rows are skipped.
 
+A quoted cell may run over lines. But it's then malformed if the first thing in it, apart from spaces, full-width spaces and tabs, is a comma or a line break, since its quote may be a ditto mark. That holds in every column, used or not. Other stray quotes can still join rows: `"rapid` in one row's note and `late"` in the next make one cell, and the second row gets no announcement.
+
 | In a wording | Gives |
 |-|-|
 | `word` | A fragment or a pause. |
@@ -150,6 +152,7 @@ All commands
 - That the fade is enough to stop a click. On a word that's cut at many places, and on DC offsets, the level after the voice falls no faster than from full scale to silence in 5 ms.
 - The command line, messages and reports, including the list of shortened recordings, and that an announcement's file gets the bytes that were made for it.
 - How wordings, CSV and times are read, which words a row comes to, and that every problem is reported. test/timetable.py compares the words, the files and the problems with a model of its own and with `say`, on 400 drawn timetables.
+- That a ditto mark that's alone in its cell can't swallow a row.
 - That `timetable` writes a good timetable into a missing or empty folder, that only one of two runs gets the folder, and that a full disk leaves no part of a file.
 - That `build` accepts good recordings, with a slot or other WAV headers too, and refuses those that are truncated, unfinished or in another format. An unfinished one gets through if the samples that its header doesn't count are all zero, or happen to spell a chunk or a tag.
 - That `build` does replace an old bank or an empty file, and writes to devices.

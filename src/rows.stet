@@ -2,6 +2,8 @@
 import csv
 import ./text_file { Malformed }
 
+const spaces = ascii_set(" \t")
+
 // The cells are trimmed, and include the id and the wording.
 pub data Row { line: Int, id: Text, wording: Text, cells: Map<Text, Text> }
 
@@ -25,12 +27,29 @@ fn parse(text: Str) -> List<Row> fails Malformed {
 fn next_cells(edit reader: csv.Reader) -> List<Text>? fails Malformed {
   loop {
     has_row = reader.next() catch e {
+      check_quotes(reader)  // A ditto mark among the cells so far may have caused this.
       fail Malformed { line: e.line, reason: "{e.kind.message()}" }
     }
 
     if not has_row { return none }
+    check_quotes(reader)
     cells: List<Text> = reader.row.map(cell => text_file.trim(cell))
     if cells.any(cell => not cell.is_empty()) { return cells }
+  }
+}
+
+// A lone quote opens a cell that swallows what follows, up to the next quote. Only a quoted cell
+// can hold a line break, and by now a full-width space is a plain one.
+fn check_quotes(reader: csv.Reader) fails Malformed {
+  for cell in reader.row {
+    (first_line, some(_)) = cell.cut('\n') else continue
+    start = first_line.trim_suffix("\r").trim_chars(spaces)
+    if start.is_empty() or start.starts_with(",") {
+      fail Malformed {
+        line: reader.line,
+        reason: "a quote runs over a line break, and may be a ditto mark",
+      }
+    }
   }
 }
 

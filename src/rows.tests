@@ -20,8 +20,8 @@ test "cells are found by their columns, trimmed, and in NFC" {
 }
 
 test "a quoted cell may hold commas, quotes and line breaks, and have spaces around it" {
-  expect summary("id,wording\n\u{3000}\"a,\"\"b\"\"\"\t, \"\r\nc\nd \"\u{3000}\r\ne,\"\"")
-    == ["2:a,\"b\"|c\nd", "5:e|"]
+  expect summary("id,wording\n\u{3000}\"a,\"\"b\"\"\"\t, \" c\r\n\nd \"\u{3000}\r\ne,\"\"")
+    == ["2:a,\"b\"|c\r\n\nd", "5:e|"]
 }
 
 test "wholly empty rows are skipped, however many cells they have" {
@@ -42,6 +42,28 @@ test "a malformed row is refused, with its line" {
   expect problem("{start}d,\"e\n\",") == "4: the row has 3 cells, and the header has 2"
   expect problem("{start}d,\"e\nf,g\n") == "4: a quote isn't closed"
   expect problem("{start}d,{each("e\"", "\"e\"f", "\"e\" \"f\"", "e\rf")}\ng\n").starts_with("4: ")
+}
+
+const ditto = "a quote runs over a line break, and may be a ditto mark"
+
+test "a quoted cell that runs over a line break can't begin with one, or with a comma" {
+  cell = "\"{each("", " \t\u{3000}")}{each("\n", "\r\n", "\r\na", ",\n", ",a\"\"\r\nb")}\""
+  expect problem("id,wording,{cell}") == "1: {ditto}"
+  expect problem("id,wording\n\n{cell},\n") == "3: {ditto}"
+  expect problem("id,wording\n\"a\nb\",{cell}\n") == "2: {ditto}"
+}
+
+test "a ditto mark is reported ahead of what it leads to, and after an earlier row's problem" {
+  start = "id,wording,note\n1,a,b\n\n2,a,\"\n"
+  expect problem(start + each("3,\",b\n", "3,\",\"\n", "3,a,\"b\"\n", "3,a,b\n4,\",b\"\n"))
+    == "4: {ditto}"
+  expect problem("{start}3,a,b\n") == "4: a quote isn't closed"
+  expect problem("id,wording\n1\n2,\"\n3,\"\n").starts_with("2: the row has")
+}
+
+test "other quoted cells aren't taken for ditto marks" {
+  cell = each(", rapid", "\"\"", "\"\"\n", " a,\nb", "\u{a0}\n", "\ra", ",\r")
+  expect decode("id,wording\n1,\"{cell}\"\n2,b").map(row => row.id) == ["1", "2"]
 }
 
 table Typed    | text: Str {
