@@ -630,6 +630,16 @@ test "ditto marks don't swallow a train" with scenarios {
   })
 }
 
+test "a spreadsheet's spare columns are ignored" with scenarios {
+  day = "id,,wording,stops,note,,\r\n1M,x,stops,\"新宿\r\n中野\",\", rapid\",,\r\n"
+    + ",,,,,,\r\n2M,,stops,中野,\"\"\"\",,late\r\n"
+  with_timetable(day, () => {
+    write_file("wordings.txt", "stops: \{stops/+200} です\n")
+    expect run_command(announce)
+      == CommandResult { stdout: "1M\t0.230\t新宿 +200 中野 です\n2M\t0.019\t中野 です\n" }
+  })
+}
+
 fn names_in(folder: Path) -> List<Text> { main_host().run_function(() => io.list_names(folder)) }
 
 test "each file is what say makes of the words that were printed for it" with scenarios {
