@@ -29,6 +29,21 @@ test "wholly empty rows are skipped, however many cells they have" {
   expect summary("id,wording") == []
 }
 
+type Spares = Int where 0 <= it <= 3
+
+test "columns with no name may be anywhere, and each needs a cell" (spares: [Spares; 3]) {
+  unnamed = each("", " \u{3000}", "\"\"")
+  header = "{unnamed},".repeat(spares[0])
+    + "id,"
+    + "{unnamed},".repeat(spares[1])
+    + "wording"
+    + ",{unnamed}".repeat(spares[2])
+  cells = "x,".repeat(spares[0]) + "1M," + "y,".repeat(spares[1]) + "a" + ",".repeat(spares[2])
+  expect decode("{header}\n{cells}").map(row => "{row.id} {row.wording}") == ["1M a"]
+  expect problem("{header},\n{cells}").starts_with("2: the row has")
+  expect problem("{header},id") == "1: two columns are called \"id\""
+}
+
 test "a malformed header is refused" {
   expect problem(each("", "\u{feff}", ",\n")) == "1: there's no header"
   expect problem("\nID,wording") == "2: there's no column \"id\""

@@ -118,7 +118,8 @@ accepted = 0
 for day in range(400):
     mistakes = draw.choice([0, 0.02, 0.2])
     wordings = {name: draw_wording() for name in "pqr"}
-    header = draw.sample(["id", "wording", "x", "y", "t"], 5)
+    header = ["id", "wording", "x", "y", "t"] + [""] * draw.randint(0, 3)
+    draw.shuffle(header)
     dittos = []
     text = draw.choice(["", "\ufeff"]) + csv_line(header, 1, dittos)
     announcements, seen, bad, missing = {}, set(), [], {}
@@ -132,6 +133,7 @@ for day in range(400):
             "x": draw_cell([1, 3]),
             "y": draw_cell([0, 1, 2]),
             "t": sometimes(TIMES, ["", "30:00", "9:5"]),
+            "": draw.choice(["", "spare"]),
         }
         text += csv_line([cells[column] for column in header], line, dittos)
         row_id = cells["id"]
