@@ -61,7 +61,7 @@ To find that length, `build` codes what's left again for each sample that gives 
 
 This writes monday/901M.wav and monday/2359M.wav, or .codes files with `--codes`, and then prints each row's id, seconds and words. The folder has to be missing or empty. Without `-o`, it only checks the timetable and prints the rows.
 
-Both files are UTF-8, with or without a byte order mark, and are taken in NFC. The timetable is CSV, with distinct column names that include `id` and `wording`. An id is 1 to 64 ASCII letters, digits, `-` or `_`, and no two may be equal, ignoring case. Each line of the wordings has a distinct one-word name, a colon and words. Blank lines, lines that begin with `#` and empty rows are skipped.
+Both files are UTF-8, with or without a byte order mark, and are taken in NFC. The timetable is CSV, with distinct column names that include `id` and `wording`. Any number of columns may have no name. No wording can use those, but every row needs a cell for each. An id is 1 to 64 ASCII letters, digits, `-` or `_`, and no two may be equal, ignoring case. Each line of the wordings has a distinct one-word name, a colon and words. Blank lines, lines that begin with `#` and empty rows are skipped.
 
 A quoted cell may run over lines. But it's then malformed if the first thing in it, apart from spaces, full-width spaces and tabs, is a comma or a line break, since its quote may be a ditto mark. That holds in every column, used or not. Other stray quotes can still join rows: `"rapid` in one row's note and `late"` in the next make one cell, and the second row gets no announcement.
 

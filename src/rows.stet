@@ -56,6 +56,7 @@ fn check_quotes(reader: csv.Reader) fails Malformed {
 fn check_header(header: [Text], line: Int) fails Malformed {
   var seen = Set<Text>()
   for column in header {
+    if column.is_empty() { continue }  // No wording can ask for it.
     if seen.has(column) {
       fail Malformed { line, reason: "two columns are called \"{column}\"" }
     }
