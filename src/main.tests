@@ -215,6 +215,21 @@ test "two spellings of one name can't both be in a bank" with scenarios {
   })
 }
 
+fn reserved_name(path: Str) -> CommandResult {
+  refused(
+    "{system.unquoted_line(path)}: its name has a character from U+10FE80 to U+10FEFF, so rename it"
+  )
+}
+
+test "a name with U+10FE90 isn't saved as another" with scenarios {
+  path = system.decode_file_name("eki\u{10fe90}.wav".bytes)
+  with_recordings(() => {
+    record(path, cut_tone)
+    expect run_command("build です.wav {path} -o line.bank") == reserved_name(path)
+    expect read_file_bytes("line.bank") is none
+  })
+}
+
 // Whole characters, parts of them, Shift JIS, a surrogate, an overlong slash, and a private-use
 // character that's also how the system escapes a byte.
 const name_pieces: List<List<u8>> = [
