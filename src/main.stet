@@ -133,6 +133,7 @@ fn name_files(files: [cli.File]) -> Map<Text, cli.File> {
       entry.value == files[at]
         and entry.key == names.from_path(files[at].text())
         and names.is_utf8(entry.key)
+        and names.is_named_after(entry.key, files[at].text())
     }
   }
 
@@ -203,6 +204,13 @@ fn build(files: Recordings, options: Build) {
   claim before save_bank(_, built) {
     every entry in built.fragments.entry_list() {
       system.raw_name_bytes(entry.key).utf8() is not none
+    }
+  }
+
+  // A player finds each fragment by its file's name, byte for byte.
+  claim before save_bank(_, built) {
+    every at, entry in built.fragments.entry_list() {
+      at < files.size and names.is_named_after(entry.key, files[at].text())
     }
   }
 

@@ -4,6 +4,7 @@ import server/scenarios {
   CommandResult, check_all_or_nothing, check_concurrent, main_host, read_file_bytes, run_command,
   write_file,
 }
+import unicode
 import ./chimes
 import ./coder
 import ./fade
@@ -230,8 +231,8 @@ test "a name with U+10FE90 isn't saved as another" with scenarios {
   })
 }
 
-// Whole characters, parts of them, Shift JIS, a surrogate, an overlong slash, and a private-use
-// character that's also how the system escapes a byte.
+// Whole characters, parts of them, Shift JIS, a surrogate, an overlong slash, a combining mark, and
+// private-use characters in and around those that the system escapes a byte with.
 const name_pieces: List<List<u8>> = [
   ['a'],
   [0xE6, 0x96, 0xB0],
@@ -241,20 +242,31 @@ const name_pieces: List<List<u8>> = [
   [0x90, 'V'],
   [0xED, 0xA0, 0x80],
   [0xC0, 0xAF],
+  [0xCC, 0x81],
+  [0xEE, 0x80, 0x80],
+  [0xF4, 0x8F, 0xB9, 0xBF],
+  [0xF4, 0x8F, 0xBA, 0x80],
   [0xF4, 0x8F, 0xBA, 0x90],
+  [0xF4, 0x8F, 0xBB, 0xBF],
+  [0xF4, 0x8F, 0xBC, 0x80],
 ]
 
-test "a recording is refused just when its fragment's name isn't UTF-8" with scenarios {
+test "a fragment's name is its file's bytes in NFC, or else it's refused" with scenarios {
   spelling = name_pieces[each(0..name_pieces.size)] + name_pieces[each(0..name_pieces.size)]
   name = system.decode_file_name(spelling)
-  elsewhere = each("wav", system.decode_file_name([0x90, 'V']))
+  elsewhere = each("wav", system.decode_file_name([0x90, 'V', 0xF4, 0x8F, 0xBA, 0x90]))
   path = "{elsewhere}/{name}.{elsewhere}"
   scenarios.run(main, autostart: false, () => {
     record(path, [0])
     outcome = run_command("build {path} -o bank")
-    if spelling.utf8() is not none {
-      expect outcome.exit_code == 0
-        and run_command("say bank {name} -o out.wav") == CommandResult {}
+    if spelling.utf8() is some(real) {
+      if real.chars.any(c => 0x10FE80 <= Int(c) <= 0x10FEFF) {
+        expect outcome == reserved_name(path) and read_file_bytes("bank") is none
+      } else {
+        expect outcome.exit_code == 0
+          and run_command("say bank {name} -o out.wav") == CommandResult {}
+        expect bank.decode(contents("bank")).fragments.keys() == [unicode.nfc(real)]
+      }
     } else {
       expect outcome
         == refused("{system.unquoted_line(path)}: its name isn't UTF-8, so rename it in UTF-8")

@@ -30,18 +30,27 @@ pub spec fn has_name_at(path: [u8], start: Int, dot: Int) -> Bool {
     and every at in start..path.size { path[at] != '/' and (at <= dot or path[at] != '.') }
 }
 
-// A recording's name is its file's, without the folder or the extension.
-pub fn from_path(path: Str) -> Text {
-  claim every start: Size, name: Text {
-    if has_name_at(path.bytes, start, start + name.size)
-        and path.bytes[start..start + name.size] == name.bytes {
-      result == unicode.nfc(name)
-    }
+// A file's name, without the folder or the extension.
+pub fn stem(path: Str) -> Str {
+  claim every start: Size, dot: Size {
+    if has_name_at(path.bytes, start, dot) { result.bytes == path.bytes[start..dot] }
   }
 
   file_name = if path.find_last('/') is some(slash) { path[slash + 1..] } else { path }
-  if file_name.find_last('.') is some(dot) and dot > 0 { return normalized(file_name[..dot]) }
-  normalized(file_name)
+  if file_name.find_last('.') is some(dot) and dot > 0 { return file_name[..dot] }
+  file_name
+}
+
+// A recording is named after its file.
+pub fn from_path(path: Str) -> Text {
+  claim result == unicode.nfc(stem(path))
+
+  normalized(stem(path))
+}
+
+// The name is the NFC form of the very bytes that the file system has for the file's stem.
+pub spec fn is_named_after(name: Text, path: Str) -> Bool {
+  system.raw_name_bytes(stem(path)).utf8() is some(real) and name == unicode.nfc(real)
 }
 
 expect from_path("stations/新宿.wav") == "新宿"
