@@ -21,6 +21,7 @@
 15. No recording is refused for being too long for the slot.
 16. `say` never replaces a bank, and replaces no other file's contents without `--replace`.
 17. Every fragment that `build` saves has at least one sample of its recording.
+18. Every name that `build` saves is, byte for byte, the NFC form of its file's name without folder or extension.
 
 ## Other rules
 - Recordings are WAV files of mono 16-bit PCM, all at one sample rate. Others are refused, not converted.

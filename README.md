@@ -22,6 +22,7 @@ Build it with `stet build -o tmp/ekiphrase`. If you have no recordings, test/voi
     ekiphrase: missing from tmp/line.bank: shibuya
 
 - Recordings are mono 16-bit WAV files at one sample rate. Each is named after its file, so 新宿.wav is 新宿. That name has to be in UTF-8.
+- A name can't have a private-use character from U+10FE80 to U+10FEFF, though its folder and extension can. `build` refuses such a recording. In a bank from another program, `say` and `timetable` won't find such a name, and `list` shows it wrongly. One in an older bank of this program's is found as before.
 - A recording with no samples is refused. One of silence is accepted, so `build` won't notice a take in which nothing was said. An older bank may have an empty fragment, which plays as nothing.
 - The word `+N` is N milliseconds of silence, from `+1` to `+60000`, unless the bank has a fragment of that name.
 - `build` fades each recording in and out over 5 ms before coding it, so a take that's cut close doesn't click. The files aren't changed. To keep a voice's very start and end, leave 5 ms of silence around it.
@@ -113,7 +114,7 @@ Banks
 - The bank that `build` saves has the recordings' rate, one fragment under each recording's name, and nothing else. That fragment is the chosen coding of the recording, after any cut and the fade. Nothing is saved if any recording is refused.
 - Every fragment that `build` saves has at least one sample of its recording, however small the slot.
 - Just before it saves, `build` has seen that there's no ordinary file to replace, or that the file is empty or begins with a bank's four opening bytes.
-- A recording whose file has an extension is named after that file, without its folder or its last extension, in Unicode's form NFC.
+- A recording whose file has an extension is named after that file. The saved name is, byte for byte, the NFC form of the file's name without its folder or its last extension.
 - No bank is saved with a name that isn't UTF-8.
 - A bank's file gives back the rate, the names and the codes that were put in it, in order.
 - A file is refused unless it ends with the CRC-32 of the rest, so a bank with any one byte changed is refused.

@@ -144,6 +144,12 @@ fn name_files(files: [cli.File]) -> Map<Text, cli.File> {
       fail Refusal { message: "{file.text()}: its name isn't UTF-8, so rename it in UTF-8" }
     }
 
+    if names.has_escapes(names.stem(file.text())) {
+      fail Refusal {
+        message: "{file.text()}: its name has a character from U+10FE80 to U+10FEFF, so rename it",
+      }
+    }
+
     if named.get(name) is some(earlier) {
       fail Refusal { message: "{earlier.text()} and {file.text()} would both be called {name}" }
     }

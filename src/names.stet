@@ -14,13 +14,16 @@ pub fn all_normalized(names: [Text]) -> List<Text> {
 }
 
 // The names that `say` looks for if it's given these words. The system escapes a few private-use
-// characters in an argument, as it does in the name of a recording.
+// characters in an argument, and an older bank may have a name with those escapes.
 pub fn as_arguments(words: [Text]) -> List<Text> {
   all_normalized(words.map(word => system.decode_file_name(word.bytes)))
 }
 
 // A name from the command line is always valid text, because any other bytes in it are escaped.
 pub fn is_utf8(name: Str) -> Bool { system.raw_name_bytes(name).utf8() is not none }
+
+// The system escapes a byte as a character from U+10FE80 to U+10FEFF, so it escapes those too.
+pub fn has_escapes(name: Str) -> Bool { system.raw_name_bytes(name) != name.bytes }
 
 // The path is a folder, if any, then a name from `start` to `dot`, and then one extension.
 pub spec fn has_name_at(path: [u8], start: Int, dot: Int) -> Bool {

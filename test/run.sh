@@ -93,6 +93,19 @@ code=0
 [ ! -e refused.bank ]
 [ ! -s report ]
 
+# So is a name with U+10FE90, which would be saved as other bytes. A folder's name may have it.
+private=$(printf '\364\217\272\220')
+mkdir "$private"
+cp take.wav "$private/eki$private.wav"
+cp take.wav "$private/eki.$private"
+code=0
+"$PROGRAM" build "$private/eki$private.wav" -o refused.bank 2> err || code=$?
+[ "$code" = 1 ]
+grep -q '/eki.*\.wav: its name has a character from U+10FE80 to U+10FEFF, so rename it$' err
+[ ! -e refused.bank ]
+"$PROGRAM" build "$private/eki.$private" -o eki.bank > report
+"$PROGRAM" say eki.bank eki -o - | cmp - said.wav
+
 # A timetable's folder may be deep, or a link to an empty one, or the one that it's run in.
 echo 'next: mamonaku {stop} desu' > wordings
 printf 'id,wording,stop\n1M,next,shinjuku shinjuku\n' > day.csv

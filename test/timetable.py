@@ -8,12 +8,13 @@ import random
 import re
 import subprocess
 import unicodedata
+import zlib
 
 import voice
 
 draw = random.Random(1)
 BLANKS = " \u3000\t\r\n"
-PLAIN = ["a", "じ", "し\u3099", "+7", "+5", "+60", "\U0010fe90"]
+PLAIN = ["a", "じ", "し\u3099", "+7", "+5", "+60", "\U0010fe90", "empty"]
 IN_CELLS = ["a", "し", "し\u3099", "5", "[a]", "{x}", 'a,"a']
 ATTACHED = [("", ""), ("+", ""), ("", "\u3099")]
 DITTO = re.compile(r"[ \u3000\t]*(\r?\n|,.*\n)")
@@ -109,10 +110,18 @@ def csv_line(cells, line, dittos):
 
 
 known = {nfc(prefix + word + suffix) for word in IN_CELLS for prefix, suffix in ATTACHED}
-known |= {"\U0010fe90", "0時", "5時", "9時", "5分", "59分"}
+known |= {"0時", "5時", "9時", "5分", "59分"}
 for name in sorted(known):
     voice.save(f"{name}.wav", [draw.randint(-9000, 9000) for _ in range(draw.randint(1, 99))])
 assert run("build", *(f"{name}.wav" for name in known), "-o", "bank").returncode == 0
+
+# An older build saved U+10FE90 with each of its bytes escaped, and allowed empty fragments.
+older = {"\U0010fef4\U0010fe8f\U0010feba\U0010fe90": bytes(3), "empty": b""}
+bank = pathlib.Path("bank").read_bytes()[:-4]
+for name, codes in older.items():
+    bank += bytes([len(name.encode())]) + name.encode() + bytes([len(codes)]) + codes
+pathlib.Path("bank").write_bytes(bank + zlib.crc32(bank).to_bytes(4, "little"))
+known |= {"\U0010fe90", "empty"}
 
 accepted = 0
 for day in range(400):
