@@ -1,7 +1,7 @@
 # Notes
 
 ## Open questions
-- May a shortened recording keep fewer than 4 × N samples? The ticket for `--max-bytes N` has it fill the slot at four samples to a byte, but the tail that brings the decoder to rest needs room in the slot too (rules 1 and 13). So it keeps the most samples that fit with their tail. That's 4 × N if they need no tail, and otherwise up to 54 fewer.
+None.
 
 ## Rules that always hold
 1. Every fragment begins and ends with the decoder at rest.
@@ -35,6 +35,7 @@
 - `say` writes to standard output or standard error wherever the shell has sent it, with no look at that file. They're `-`, `/dev/stdout`, `/dev/stderr`, `/dev/fd/N` and `/proc/self/fd/N` for N of 1 or 2, or a link straight to one of those paths. Any other name for that file is checked as an ordinary one.
 - If two runs of `say` save under one new name at once, the later is checked against the earlier's file. A `build` that meets `say` creating that name writes nothing, and exits with 2.
 - `build` prints its report after it has saved the bank, so the bank stays if the report can't be printed. It prints none if the bank itself goes to standard output, as with `-o /dev/stdout`.
+- With `--max-bytes N`, a shortened recording keeps the most samples that fit with their tail. That's 4 × N if they need no tail, and otherwise up to 54 fewer.
 - A recording is shortened even if only its tail is too long for the slot. Tails vary in length, so a shortened fragment may have fewer than N bytes, and nothing pads it.
 - A recording is checked whole before it's shortened, so a flaw in the part that would be lost still refuses it.
 - The output that `-o` gives, even as `-`, is refused if it's one of the command's inputs.

@@ -1,4 +1,5 @@
 # Reviews
+The owner has answered every question below. The program was changed for 1, 10, 11 and 15, and for the bug in names. For the others it stays as it is.
 
 ## 2027-01-08, at 5eaf14c
 No bug was found.
