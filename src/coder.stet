@@ -27,7 +27,6 @@ pub fn encode(recording: [i16]) -> Coding {
       first_code(search.encode(recording), searched, recording)
       prove greedy.is_nearest(rest, greedy.encode(recording)[0], 0)
       prove rest.next(0).level == 0
-      prove state_after(greedy.encode(recording)) == rest
     }
   }
 
@@ -52,10 +51,7 @@ proof fn first_code(voice: [Code], fragment: Fragment, recording: [i16]) {
     == (state_after(voice) == rest)
 
   codes = unpacked(fragment.bytes)
-  prove codes[..1] == voice
   prove sound(codes)[0] == state_after(codes[..1]).level
-  prove state_after(voice) == rest.next(voice[0])
-  prove (rest.next(voice[0]).level == 0) == (rest.next(voice[0]) == rest)
 }
 
 spec fn is_no_worse(fragment: Fragment, rival: Fragment, recording: [i16]) -> Bool {

@@ -53,6 +53,7 @@ pub fn fit(take recording: Audio, max_bytes: SlotSize?) -> Fitted {
   // than the last one's, so none can be skipped.
   var kept = min(recording.samples.size, codes_per_byte * room)
   loop {
+    // A tail has at most 54 codes, so the cut never goes further back than that.
     invariant min(full_size, 4 * room - 54) <= kept and 0 <= kept <= full_size
     invariant every longer in kept + 1..=full_size { not fits(start_of(whole, longer), room) }
     decreases kept
