@@ -29,7 +29,7 @@ Build it with `stet build -o tmp/ekiphrase`. If you have no recordings, test/voi
 - The decoder follows high frequencies poorly, so record at a high rate. One bright voice came out 5 dB above the noise at 8 kHz, 11 dB when resampled to 16 kHz, and 22 dB at 48 kHz.
 - `build` shows each coding's signal-to-noise ratio against the faded recording, tail included. The searched one is used if it's no worse than the greedy one, both with the tail and without.
 - `build` only replaces a bank or an empty file, so forgetting the bank's name after `-o` can't cost you a recording.
-- `say` only replaces an ordinary file that isn't empty if it's given `--replace`, and never replaces a bank. It can't tell a take from an old announcement, so `--replace` will replace either.
+- `say` only replaces an ordinary file that isn't empty if it's given `--replace`, and never replaces a bank. It can't tell a take from an old announcement, so `--replace` will replace either. Standard output, pipes and devices need no option, and standard output goes wherever the shell has sent it.
 - `say --codes` writes the joined codes for a player, in place of a WAV file, and `-o -` writes to standard output.
 - The exit code is 1 if an announcement, a recording, a bank, a timetable or an output is refused, and 2 for a wrong command line or a file that can't be read or written.
 

@@ -282,8 +282,13 @@ const stream_names: List<Text> = [
 // file's own name would replace it, so `is_standard_output` won't do here.
 fn names_a_stream(out: cli.File) -> Bool {
   if stream_names.has(out.text()) { return true }
-  io.stat_no_follow(out.path())?.kind == :link
-    and stream_names.has(system.decode_file_name(file_details.link_target(out.path())))
+  target = file_details.link_target(out.path()) catch e {
+    // It's no link, or else a descriptor such as /dev/fd/3, whose target the limits hide.
+    if e.reason is :missing | :invalid | :denied { return false }
+    fail e
+  }
+
+  stream_names.has(system.decode_file_name(target))
 }
 
 fn refuse_to_lose_contents(out: cli.File, may_replace: Bool) {

@@ -61,10 +61,10 @@ for out in /dev/stdout -; do
   [ "$(cat err)" = "ekiphrase: own.bank: the output would overwrite this input" ]
 done
 
-# An announcement spares a take, also one that the shell has opened as standard output.
-for out in take.wav link.bank; do
+# An announcement spares a take, also one that the shell has opened.
+for out in take.wav link.bank /dev/fd/3; do
   code=0
-  "$PROGRAM" say line.bank desu -o "$out" >> take.wav 2> err || code=$?
+  "$PROGRAM" say line.bank desu -o "$out" >> take.wav 3<> take.wav 2> err || code=$?
   cmp take.wav recordings/desu.wav
   [ "$code" = 1 ]
   [ "$(cat err)" = "ekiphrase: $out: it isn't empty, so it won't be replaced without --replace" ]
@@ -79,6 +79,9 @@ for out in - /dev/stdout /dev/fd/1 /proc/self/fd/1 printed /dev/stderr /dev/fd/2
   cat take.wav said.wav | cmp - joined
 done
 "$PROGRAM" say line.bank desu -o /dev/null
+"$PROGRAM" say line.bank desu -o /dev/fd/3 3>&1 > /dev/null | cmp - said.wav
+"$PROGRAM" say line.bank desu -o /dev/fd/3 3> opened.wav
+cmp opened.wav said.wav
 timeout 60 cmp slow.wav said.wav &
 timeout 60 "$PROGRAM" say line.bank desu -o slow.wav
 wait $!
