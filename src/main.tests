@@ -108,6 +108,30 @@ test "recordings that are silent, or too short for two fades, are coded too" wit
   })
 }
 
+test "the report says when the greedy coding is used" with scenarios {
+  scenarios.run(main, autostart: false, () => {
+    record("tick.wav", [1799, 118, 329, 851, 2648], rate: 10000)
+    expect run_command("build tick.wav -o tick.bank") == CommandResult {
+      stdout: """
+        fragment  samples  tail  greedy  searched  used
+        tick            5    11  2.0 dB    7.8 dB  greedy
+
+        """,
+    }
+  })
+}
+
+test "recordings at two rates are refused" with scenarios {
+  scenarios.run(main, autostart: false, () => {
+    record("cut.wav", cut_tone, rate: 10000)
+    record("fast.wav", [0, 257, 514, 0], rate: 11025)
+    before = names_in(".")
+    expect run_command("build cut.wav fast.wav -o line.bank")
+      == refused("fast.wav is at 11025 Hz, but cut.wav is at 10000 Hz")
+    expect names_in(".") == before
+  })
+}
+
 test "a recording with no samples is refused" with scenarios {
   option = each("", " --max-bytes 1")
   scenarios.run(main, autostart: false, () => {
@@ -204,6 +228,17 @@ test "a recording whose header counts only its first block is refused" with scen
     expect run_command("build 渋谷.wav -o bank")
       == refused("渋谷.wav: the WAV file has more in it than its header says")
     expect read_file_bytes("bank") is none
+  })
+}
+
+test "two folders' recordings of one name can't both be in a bank" with scenarios {
+  scenarios.run(main, autostart: false, () => {
+    record("monday/desu.wav", cut_tone, rate: 10000)
+    record("tuesday/desu.wav", List.filled(300, i16(8224)), rate: 10000)
+    before = names_in(".")
+    expect run_command("build monday/desu.wav tuesday/desu.wav -o line.bank")
+      == refused("monday/desu.wav and tuesday/desu.wav would both be called desu")
+    expect names_in(".") == before
   })
 }
 
@@ -320,6 +355,20 @@ test "recordings that are too long for the slot lose their ends" with scenarios 
     }
 
     expect contents("chime.wav") == original
+  })
+}
+
+test "a recording loses its end if only its tail is too long for the slot" with scenarios {
+  scenarios.run(main, autostart: false, () => {
+    record("cut.wav", cut_tone, rate: 10000)
+    expect run_command("build cut.wav --max-bytes 79 -o slot.bank") == CommandResult {
+      stdout: """
+        fragment  samples  tail   greedy  searched  used
+        cut           299    13  19.3 dB   28.5 dB  searched
+        cut: cut from 300 to 299 samples
+
+        """,
+    }
   })
 }
 
@@ -470,6 +519,47 @@ test "say refuses a damaged bank, and won't write over a good one" with scenario
     expect run_command("say cut 新宿 -o -") == refused("cut: the bank is damaged or cut short")
     expect run_command("say bank 新宿 -o bank{each("", " --replace")}")
       == refused("bank: the output would overwrite this input")
+  })
+}
+
+fn with_line_bank(scene: fn()) {
+  scenarios.run(main, autostart: false, () => {
+    write_file("line.bank", bank.encode(line_bank()))
+    scene()
+  })
+}
+
+test "a name that's typed apart from its voicing marks may be repeated" with scenarios {
+  jinbou = "し\u{3099}んほ\u{3099}う"
+  with_line_bank(() => {
+    expect run_command("say line.bank {jinbou} です {jinbou} --codes -o -") == CommandResult {
+      stdout: ";AQTTQUA@QTUAQ@QATPUPUADEQ@PDA@E=PAAA@ADTTD@AAQAP;AQTTQUA@QTUAQ@QATPUPUADEQ@PDA@",
+    }
+  })
+}
+
+test "no codes are printed ahead of a missing fragment" with scenarios {
+  with_line_bank(() => {
+    expect run_command("say line.bank まもなく 渋谷 です 品川 --codes -o -")
+      == refused("missing from line.bank: 渋谷, 品川")
+  })
+}
+
+test "a bank is refused for damage to a fragment that isn't asked for" with scenarios {
+  with_line_bank(() => {
+    var damaged = contents("line.bank")
+    damaged[damaged.find_bytes(line_bank().fragments["新宿"].bytes) else panic("it's there")] += 1
+    write_file("line.bank", damaged)
+    expect run_command("say line.bank です --codes -o -")
+      == refused("line.bank: the bank is damaged or cut short")
+  })
+}
+
+test "say knows its own bank by another path" with scenarios {
+  with_line_bank(() => {
+    expect run_command("say line.bank です --replace -o ./line.bank")
+      == refused("line.bank: the output would overwrite this input")
+    expect contents("line.bank") == bank.encode(line_bank())
   })
 }
 
