@@ -8,6 +8,7 @@ import ./announcement { is_announcement }
 import ./bank { Bank }
 import ./fragment { Fragment }
 import ./names
+import ./refusal { Refusal }
 import ./report
 import ./rows
 import ./schedule { Entry }
@@ -59,10 +60,6 @@ Build is cli.Cli { out as "-o --out", max_bytes as "--max-bytes N" }
 Say is cli.Cli { out as "-o --out" }
 Timetable is cli.Cli { out as "-o --out FOLDER" }
 
-// Why a command did nothing.
-data Refusal { message: Text }
-data Refusals { messages: List<Text> }
-
 type OldContents = nothing | bank | other
 
 data CodedFile { rate: wav.SampleRate, fragment: Fragment, row: report.Row }
@@ -70,7 +67,7 @@ data CodedFile { rate: wav.SampleRate, fragment: Fragment, row: report.Row }
 fn is_standard_output(file: cli.File) -> Bool { io.is_same_file(file.path(), "/dev/stdout") }
 
 fn overwriting(input: cli.File) -> Refusal {
-  Refusal { message: "{input.text()}: the output would overwrite this input" }
+  Refusal.about(input, "the output would overwrite this input")
 }
 
 fn refuse_to_overwrite(input: cli.File, out: cli.File) {
@@ -87,7 +84,7 @@ fn contents_at(out: cli.File) -> OldContents {
 
 fn refuse_to_replace_non_bank(out: cli.File) {
   if contents_at(out) is :other {
-    fail Refusal { message: "{out.text()}: it isn't a phrase bank, so it won't be replaced" }
+    fail Refusal.about(out, "it isn't a phrase bank, so it won't be replaced")
   }
 }
 
@@ -114,13 +111,11 @@ fn code_file(name: Str, file: cli.File, max_bytes: SlotSize?) -> CodedFile {
   }
 
   recording = wav.decode(io.read(file.path())) catch wav.Problem(problem) {
-    fail Refusal { message: "{file.text()}: {problem.message}" }
+    fail Refusal.about(file, problem.message)
   }
 
   full_size = recording.samples.size
-  if full_size == 0 {
-    fail Refusal { message: "{file.text()}: the recording has no samples" }
-  }
+  if full_size == 0 { fail Refusal.about(file, "the recording has no samples") }
 
   slot.Fitted { audio, coding } = slot.fit(recording, max_bytes)
   row = report.coding_row(name, full_size, audio.samples, coding)
@@ -141,17 +136,15 @@ fn name_files(files: [cli.File]) -> Map<Text, cli.File> {
   for file in files {
     name = names.from_path(file.text())
     if not names.is_utf8(name) {
-      fail Refusal { message: "{file.text()}: its name isn't UTF-8, so rename it in UTF-8" }
+      fail Refusal.about(file, "its name isn't UTF-8, so rename it in UTF-8")
     }
 
     if names.has_escapes(names.stem(file.text())) {
-      fail Refusal {
-        message: "{file.text()}: its name has a character from U+10FE80 to U+10FEFF, so rename it",
-      }
+      fail Refusal.about(file, "its name has a character from U+10FE80 to U+10FEFF, so rename it")
     }
 
     if named.get(name) is some(earlier) {
-      fail Refusal { message: "{earlier.text()} and {file.text()} would both be called {name}" }
+      fail Refusal("{earlier.text()} and {file.text()} would both be called {name}")
     }
 
     named[name] = file
@@ -253,9 +246,9 @@ fn build(files: Recordings, options: Build) {
     }
 
     if coded.rate != rate {
-      fail Refusal {
-        message: "{files[at].text()} is at {coded.rate} Hz, but {files[0].text()} is at {rate} Hz",
-      }
+      fail Refusal(
+        "{files[at].text()} is at {coded.rate} Hz, but {files[0].text()} is at {rate} Hz"
+      )
     }
 
     fragments[named[at].key] = coded.fragment
@@ -269,7 +262,7 @@ fn build(files: Recordings, options: Build) {
 
 fn load_bank(file: cli.File) -> Bank {
   bank.decode(io.read(file.path())) catch bank.Problem(problem) {
-    fail Refusal { message: "{file.text()}: {problem.message}" }
+    fail Refusal.about(file, problem.message)
   }
 }
 
@@ -299,7 +292,7 @@ fn refuse_to_lose_contents(out: cli.File, may_replace: Bool) {
     :other => "it isn't empty, so it won't be replaced without --replace"
   }
 
-  fail Refusal { message: "{out.text()}: {reason}" }
+  fail Refusal.about(out, reason)
 }
 
 // The system has said that there's no ordinary file here, or that it's empty, or else that it
@@ -402,11 +395,10 @@ fn say(file: cli.File, wanted: Names, options: Say) {
 
   loaded = load_bank(file)
   output = announcement.render(loaded, names.all_normalized(wanted), options.codes) catch failure {
-    fail Refusal {
-      message: match failure {
-        announcement.Missing(missing) => "missing from {file.text()}: {missing.names.join(", ")}"
-        announcement.TooLong(_) => "the announcement is too long for a WAV file"
-      },
+    fail match failure {
+      announcement.Missing(missing) =>
+        Refusal("missing from {file.text()}: {missing.names.join(", ")}")
+      announcement.TooLong(_) => Refusal("the announcement is too long for a WAV file")
     }
   }
 
@@ -419,10 +411,6 @@ fn list(file: cli.File) {
   io.with_stdout(add => add(report.contents(loaded)))
 }
 
-fn malformed(file: cli.File, problem: Malformed) -> Refusal {
-  Refusal { message: "{file.text()}: line {problem.line}: {problem.reason}" }
-}
-
 // Something is there, and it isn't an empty folder. That may be a link that leads nowhere.
 fn is_taken(out: cli.File) -> Bool {
   if not io.exists(out.path()) { return false }
@@ -430,9 +418,7 @@ fn is_taken(out: cli.File) -> Bool {
   stat.kind != :folder or not io.list_names(out.path()).is_empty()
 }
 
-fn taken(out: cli.File) -> Refusal {
-  Refusal { message: "{out.text()}: it isn't an empty folder" }
-}
+fn taken(out: cli.File) -> Refusal { Refusal.about(out, "it isn't an empty folder") }
 
 fn save_entry(folder: io.Folder, loaded: Bank, entry: Entry, as_codes: Bool) {
   // The file is named after the row, and meets the same rule as what `say` writes.
@@ -548,20 +534,20 @@ fn timetable(bank_file: cli.File, wordings_file: cli.File, day_file: cli.File, o
 
   loaded = load_bank(bank_file)
   known = wordings.decode(io.read(wordings_file.path())) catch Malformed(problem) {
-    fail malformed(wordings_file, problem)
+    fail Refusal.about_line(wordings_file, problem.line, problem.reason)
   }
 
   day = rows.decode(io.read(day_file.path())) catch Malformed(problem) {
-    fail malformed(day_file, problem)
+    fail Refusal.about_line(day_file, problem.line, problem.reason)
   }
 
   entries = schedule.plan(loaded, known, day, options.codes) catch refused {
-    var messages = refused.problems.map(problem => {
-      "{day_file.text()}: line {problem.line}: id \"{problem.id}\": {problem.reason}"
+    var refusals = refused.problems.map(problem => {
+      Refusal.about_line(day_file, problem.line, "id \"{problem.id}\": {problem.reason}")
     })
 
-    if options.out is some(out) and is_taken(out) { messages.push(taken(out).message) }
-    fail Refusals { messages }
+    if options.out is some(out) and is_taken(out) { refusals.push(taken(out)) }
+    fail Refusal.all(refusals)
   }
 
   if options.out is some(out) { save_entries(out, loaded, entries, options.codes) }
@@ -582,9 +568,8 @@ fn main() -> u8 {
   command = cli.read<Command>("ekiphrase") catch e { return cli.report(e) }
   run(command) catch failure {
     return match failure {
-      Refusal(refusal) => io.report(1, "ekiphrase: {system.unquoted_line(refusal.message)}")
-      Refusals(refusals) => {
-        for message in refusals.messages { Log.line("ekiphrase: {system.unquoted_line(message)}") }
+      Refusal(refusal) => {
+        for message in refusal.messages { Log.line("ekiphrase: {system.unquoted_line(message)}") }
         1
       }
       io.Error(e) => io.report(2, "ekiphrase: {e}")
