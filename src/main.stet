@@ -127,20 +127,15 @@ fn name_files(files: [cli.File]) -> Map<Text, cli.File> {
     result.size == files.size and every at, entry in result.entry_list() {
       entry.value == files[at]
         and entry.key == names.from_path(files[at].text())
-        and names.is_utf8(entry.key)
+        and names.stands_for_utf8(entry.key)
         and names.is_named_after(entry.key, files[at].text())
     }
   }
 
   var named = Map<Text, cli.File>()
   for file in files {
-    name = names.from_path(file.text())
-    if not names.is_utf8(name) {
-      fail Refusal.about(file, "its name isn't UTF-8, so rename it in UTF-8")
-    }
-
-    if names.has_escapes(names.stem(file.text())) {
-      fail Refusal.about(file, "its name has a character from U+10FE80 to U+10FEFF, so rename it")
+    name = names.for_new_fragment(file.text()) catch problem {
+      fail Refusal.about(file, problem.message)
     }
 
     if named.get(name) is some(earlier) {
@@ -425,13 +420,17 @@ fn save_entry(folder: io.Folder, loaded: Bank, entry: Entry, as_codes: Bool) {
   claim before io.Folder.save_new(into, name, output, _, _) {
     into.name == folder.name
       and name == entry.id + (if as_codes { ".codes" } else { ".wav" })
-      and is_announcement(output, loaded, names.as_arguments(entry.words), as_codes)
+      and is_announcement(output, loaded, names.escaped_for_older_banks(entry.words), as_codes)
   }
 
   claim if succeeds { io.Folder.save_new returned _ }
   claim never uses files except [io.Folder.save_new]
 
-  output = announcement.render(loaded, names.as_arguments(entry.words), as_codes) catch _ {
+  output = announcement.render(
+    loaded,
+    names.escaped_for_older_banks(entry.words),
+    as_codes,
+  ) catch _ {
     panic("every row was checked")
   }
 

@@ -56,7 +56,7 @@ pub fn contents(bank: Bank) -> Text {
 
 // The line that's printed for one of a timetable's rows.
 pub fn entry_line(bank: Bank, entry: Entry) -> Text {
-  sample_count = announcement.sample_count(bank, names.as_arguments(entry.words))
+  sample_count = announcement.sample_count(bank, names.escaped_for_older_banks(entry.words))
   "{entry.id}\t{seconds(sample_count, bank.rate)}\t{entry.words.join(" ")}\n"
 }
 

@@ -50,8 +50,8 @@ spec fn is_good(bank: Bank, wordings: Map<Text, Wording>, row: Row, as_codes: Bo
 spec fn is_sayable(bank: Bank, filled: Filled, as_codes: Bool) -> Bool {
   filled.faults.size == 0
     and filled.words.size > 0
-    and names.as_arguments(filled.words) returns _
-    and announcement.can_be_said(bank, names.as_arguments(filled.words), as_codes)
+    and names.escaped_for_older_banks(filled.words) returns _
+    and announcement.can_be_said(bank, names.escaped_for_older_banks(filled.words), as_codes)
 }
 
 pub fn plan(bank: Bank, wordings: Map<Text, Wording>, rows: [Row], as_codes: Bool) -> List<Entry> {
@@ -83,7 +83,7 @@ pub fn plan(bank: Bank, wordings: Map<Text, Wording>, rows: [Row], as_codes: Boo
       first_uses[key] = at
     }
 
-    asked = names.as_arguments(words)
+    asked = names.escaped_for_older_banks(words)
     if announcement.is_too_long(bank, asked, as_codes) {
       reasons.push("it's too long for a WAV file")
     }
