@@ -142,7 +142,7 @@ All commands
 - Looking at the old file and saving a bank or an announcement are two steps, so a file that another program puts there during the save itself is still replaced. `say` has no such gap if the name was new.
 - On a disk with neither hard links nor a rename that refuses to replace, such as some shared folders, `say` or `timetable` could replace a file that another program has only just created.
 - The tables that `build`, `list` and `timetable` print go wherever the shell sends them, even onto the end of an input.
-- They take as given the decoder's moves (`State.next`), the name of a file that has no extension, how a printed word reaches `say` as an argument (`escaped_for_older_banks`), the line that's printed for a row (`entry_line`), the one line that asks whether a file is standard output (`is_standard_output`), which outputs name a standard stream (`names_a_stream`), and which samples are in a WAV file that hasn't the plain 44-byte header.
+- They take as given the decoder's moves (`State.next`), the name of a file that has no extension, how a printed word reaches `say` as an argument (`escaped_for_older_banks`), the line that's printed for a row (`announcement_line`), the one line that asks whether a file is standard output (`is_standard_output`), which outputs name a standard stream (`names_a_stream`), and which samples are in a WAV file that hasn't the plain 44-byte header.
 - They say what `build`, `say` and `timetable` may write, but not that any of them always succeeds on good input. Nor do they rule out running out of memory.
 - Three things are checked as the program runs: that the search's levels stay in range, that each row has an `id` and a `wording` cell, and that a good row's announcement can be made.
 - They rely on the claims of Stet's libraries.

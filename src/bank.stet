@@ -20,7 +20,8 @@ const checksum_size = 4
 
 pub data Bank { rate: SampleRate, fragments: Map<Text, Fragment> }
 
-data Entry { name: Str, codes: [u8] }
+// A fragment as it's found in the file, before its codes are checked.
+data StoredFragment { name: Str, codes: [u8] }
 
 pub table Problem | message: Str {
   not_bank        | "it isn't a phrase bank"
@@ -54,13 +55,15 @@ pub spec fn file_bytes(bank: Bank) -> [u8] {
 }
 
 spec fn contents_bytes(bank: Bank) -> [u8] {
-  le32_bytes(u32(bank.rate)) + entries_bytes(bank.fragments.entry_list())
+  le32_bytes(u32(bank.rate)) + fragments_bytes(bank.fragments.entry_list())
 }
 
-spec fn entries_bytes(entries: [MapEntry<Text, Fragment>]) -> [u8] { entries.flat_map(entry_bytes) }
+spec fn fragments_bytes(saved: [MapEntry<Text, Fragment>]) -> [u8] {
+  saved.flat_map(fragment_bytes)
+}
 
-spec fn entry_bytes(entry: MapEntry<Text, Fragment>) -> [u8] {
-  field_bytes(entry.key.bytes) + field_bytes(entry.value.bytes)
+spec fn fragment_bytes(saved: MapEntry<Text, Fragment>) -> [u8] {
+  field_bytes(saved.key.bytes) + field_bytes(saved.value.bytes)
 }
 
 spec fn field_bytes(field: [u8]) -> [u8] { leb128.encoding(field.size) + field }
@@ -107,67 +110,69 @@ fn read_contents(contents: [u8]) -> Bank {
 
   var input = cursor.new(contents)
   rate = SampleRate.of(input.le32()) else fail Problem.malformed
-  Bank { rate, fragments: check_entries(read_entries(input.rest)) }
+  Bank { rate, fragments: check_fragments(read_fragments(input.rest)) }
 }
 
-spec fn is_read_from(entry: Entry, saved: MapEntry<Text, Fragment>) -> Bool {
-  entry.name == saved.key and entry.codes == saved.value.bytes
+spec fn is_read_from(found: StoredFragment, saved: MapEntry<Text, Fragment>) -> Bool {
+  found.name == saved.key and found.codes == saved.value.bytes
 }
 
-spec fn are_read_from(entries: [Entry], saved: [MapEntry<Text, Fragment>]) -> Bool {
-  entries.size == saved.size and every at, entry in entries { is_read_from(entry, saved[at]) }
+spec fn are_read_from(stored: [StoredFragment], saved: [MapEntry<Text, Fragment>]) -> Bool {
+  stored.size == saved.size and every at, found in stored { is_read_from(found, saved[at]) }
 }
 
-fn read_entries(bytes: [u8]) -> List<Entry> {
+fn read_fragments(bytes: [u8]) -> List<StoredFragment> {
   claim every saved: List<MapEntry<Text, Fragment>> {
-    if bytes == entries_bytes(saved) { succeeds and are_read_from(result, saved) }
+    if bytes == fragments_bytes(saved) { succeeds and are_read_from(result, saved) }
   }
 
-  var input = cursor.new(bytes), entries = List<Entry>()
+  var input = cursor.new(bytes), stored = List<StoredFragment>()
   while not input.is_at_end() {
     invariant every saved: List<MapEntry<Text, Fragment>> {
-      if bytes == entries_bytes(saved) {
-        entries.size <= saved.size
-          and are_read_from(entries, saved[..entries.size])
-          and input.rest == entries_bytes(saved[entries.size..])
+      if bytes == fragments_bytes(saved) {
+        stored.size <= saved.size
+          and are_read_from(stored, saved[..stored.size])
+          and input.rest == fragments_bytes(saved[stored.size..])
       }
     }
 
-    entries.push(read_entry(edit input))
+    stored.push(read_fragment(edit input))
   }
 
-  entries
+  stored
 }
 
-fn read_entry(edit input: cursor.Cursor) -> Entry {
+fn read_fragment(edit input: cursor.Cursor) -> StoredFragment {
   claim every saved: MapEntry<Text, Fragment> {
-    if (old input.rest).starts_with(entry_bytes(saved)) {
-      succeeds and is_read_from(result, saved) and old input.rest == entry_bytes(saved) + input.rest
+    if (old input.rest).starts_with(fragment_bytes(saved)) {
+      succeeds
+        and is_read_from(result, saved)
+        and old input.rest == fragment_bytes(saved) + input.rest
     }
   }
 
   name = input.length_prefixed().utf8() else fail Problem.malformed
-  Entry { name, codes: input.length_prefixed() }
+  StoredFragment { name, codes: input.length_prefixed() }
 }
 
-fn check_entries(entries: [Entry]) -> Map<Text, Fragment> {
+fn check_fragments(stored: [StoredFragment]) -> Map<Text, Fragment> {
   claim every saved: Map<Text, Fragment> {
-    if are_read_from(entries, saved.entry_list()) {
+    if are_read_from(stored, saved.entry_list()) {
       succeeds and result == saved and result.entry_list() == saved.entry_list()
     }
   }
 
   // This runs the decoder over every code, which is most of the time that loading takes.
-  checked = parallel.map(entries, entry => {
-    Fragment.from_bytes(entry.codes) else fail Problem.not_at_rest
+  checked = parallel.map(stored, found => {
+    Fragment.from_bytes(found.codes) else fail Problem.not_at_rest
   })
 
   var fragments = Map<Text, Fragment>()
   for at, fragment in take checked {
-    invariant are_read_from(entries[..at], fragments.entry_list())
+    invariant are_read_from(stored[..at], fragments.entry_list())
 
-    if fragments.has(entries[at].name) { fail Problem.repeated_name }
-    fragments[entries[at].name] = fragment
+    if fragments.has(stored[at].name) { fail Problem.repeated_name }
+    fragments[stored[at].name] = fragment
   }
 
   fragments

@@ -11,7 +11,7 @@ import ./names
 import ./refusal { Refusal }
 import ./report
 import ./rows
-import ./schedule { Entry }
+import ./schedule { Announcement }
 import ./slot { SlotSize }
 import ./text_file { Malformed }
 import ./wav
@@ -20,10 +20,10 @@ import ./wordings
 must only panic explicitly
 
 // Only these three write files, and only for the commands whose claims say what they write.
-claim never uses files except [files.read, save_bank, write_output, save_entries]
+claim never uses files except [files.read, save_bank, write_output, save_announcements]
 claim never uses save_bank except [build]
 claim never uses write_output except [say]
-claim never uses save_entries except [timetable]
+claim never uses save_announcements except [timetable]
 
 // A bank or an announcement may be on its way to standard output, so nothing else prints.
 claim never uses Stdout except [build, write_output, list, timetable, cli.read, cli.report]
@@ -62,7 +62,7 @@ Timetable is cli.Cli { out as "-o --out FOLDER" }
 
 type OldContents = nothing | bank | other
 
-data CodedFile { rate: wav.SampleRate, fragment: Fragment, row: report.Row }
+data CodedFile { rate: wav.SampleRate, fragment: Fragment, summary: report.CodingSummary }
 
 fn is_standard_output(file: cli.File) -> Bool { io.is_same_file(file.path(), "/dev/stdout") }
 
@@ -118,8 +118,8 @@ fn code_file(name: Str, file: cli.File, max_bytes: SlotSize?) -> CodedFile {
   if full_size == 0 { fail Refusal.about(file, "the recording has no samples") }
 
   slot.Fitted { audio, coding } = slot.fit(recording, max_bytes)
-  row = report.coding_row(name, full_size, audio.samples, coding)
-  CodedFile { rate: audio.rate, fragment: coding.fragment, row }
+  summary = report.summarize_coding(name, full_size, audio.samples, coding)
+  CodedFile { rate: audio.rate, fragment: coding.fragment, summary }
 }
 
 fn name_files(files: [cli.File]) -> Map<Text, cli.File> {
@@ -231,7 +231,7 @@ fn build(files: Recordings, options: Build) {
   }
 
   rate = coded_files[0].rate
-  var fragments = Map<Text, Fragment>(), rows = List<report.Row>()
+  var fragments = Map<Text, Fragment>(), summaries = List<report.CodingSummary>()
   for at, coded in take coded_files {
     invariant fragments.size == at
     invariant every done, entry in fragments.entry_list() {
@@ -247,12 +247,12 @@ fn build(files: Recordings, options: Build) {
     }
 
     fragments[named[at].key] = coded.fragment
-    rows.push(coded.row)
+    summaries.push(coded.summary)
   }
 
   is_printing_bank = is_standard_output(options.out)
   save_bank(options.out, Bank { rate, fragments })
-  if not is_printing_bank { io.with_stdout(add => add(report.codings(rows))) }
+  if not is_printing_bank { io.with_stdout(add => add(report.codings(summaries))) }
 }
 
 fn load_bank(file: cli.File) -> Bank {
@@ -415,12 +415,12 @@ fn is_taken(out: cli.File) -> Bool {
 
 fn taken(out: cli.File) -> Refusal { Refusal.about(out, "it isn't an empty folder") }
 
-fn save_entry(folder: io.Folder, loaded: Bank, entry: Entry, as_codes: Bool) {
+fn save_announcement(folder: io.Folder, loaded: Bank, planned: Announcement, as_codes: Bool) {
   // The file is named after the row, and meets the same rule as what `say` writes.
   claim before io.Folder.save_new(into, name, output, _, _) {
     into.name == folder.name
-      and name == entry.id + (if as_codes { ".codes" } else { ".wav" })
-      and is_announcement(output, loaded, names.escaped_for_older_banks(entry.words), as_codes)
+      and name == planned.id + (if as_codes { ".codes" } else { ".wav" })
+      and is_announcement(output, loaded, names.escaped_for_older_banks(planned.words), as_codes)
   }
 
   claim if succeeds { io.Folder.save_new returned _ }
@@ -428,21 +428,21 @@ fn save_entry(folder: io.Folder, loaded: Bank, entry: Entry, as_codes: Bool) {
 
   output = announcement.render(
     loaded,
-    names.escaped_for_older_banks(entry.words),
+    names.escaped_for_older_banks(planned.words),
     as_codes,
   ) catch _ {
     panic("every row was checked")
   }
 
   extension = if as_codes { "codes" } else { "wav" }
-  folder.save_new("{entry.id}.{extension}", output, durable: false)
+  folder.save_new("{planned.id}.{extension}", output, durable: false)
 }
 
-fn save_entries(out: cli.File, loaded: Bank, entries: [Entry], as_codes: Bool) {
+fn save_announcements(out: cli.File, loaded: Bank, announcements: [Announcement], as_codes: Bool) {
   claim before io.Folder.open_or_create(path) { path == out.path() }
-  claim before save_entry(folder, from, entry, is_codes) {
+  claim before save_announcement(folder, from, planned, is_codes) {
     identical(from, loaded)
-      and entries.has(entry)
+      and announcements.has(planned)
       and is_codes == as_codes
       and (any io.Folder.open_or_create(_) returned opened { opened.name == folder.name })
       and any io.Folder.list_names(listed, below) returned found {
@@ -451,7 +451,7 @@ fn save_entries(out: cli.File, loaded: Bank, entries: [Entry], as_codes: Bool) {
   }
 
   claim if succeeds {
-    every entry in entries { save_entry(entry: entry) returned _ }
+    every planned in announcements { save_announcement(planned: planned) returned _ }
   }
 
   // None of these can replace a file.
@@ -460,7 +460,7 @@ fn save_entries(out: cli.File, loaded: Bank, entries: [Entry], as_codes: Bool) {
     io.Folder.open_or_create,
     io.Folder.lock,
     io.Folder.sync_tree,
-    save_entry,
+    save_announcement,
   ]
 
   if is_taken(out) { fail taken(out) }
@@ -470,21 +470,24 @@ fn save_entries(out: cli.File, loaded: Bank, entries: [Entry], as_codes: Bool) {
   _lock = folder.lock()
   if not folder.list_names().is_empty() { fail taken(out) }
 
-  _ = cores.map(entries, entry => save_entry(folder, loaded, entry, as_codes))
+  _ = cores.map(announcements, planned => save_announcement(folder, loaded, planned, as_codes))
   folder.sync_tree()  // This is far quicker than a sync for each file.
 }
 
-fn print_entries(loaded: Bank, entries: [Entry]) {
+fn print_announcements(loaded: Bank, announcements: [Announcement]) {
   claim if succeeds {
-    io.printed() == entries.flat_map(entry => report.entry_line(loaded, entry).bytes)
+    io.printed()
+      == announcements.flat_map(planned => report.announcement_line(loaded, planned).bytes)
   }
 
-  io.with_stdout(add => for entry in entries { add(report.entry_line(loaded, entry)) })
+  io.with_stdout(
+    add => for planned in announcements { add(report.announcement_line(loaded, planned)) }
+  )
 }
 
 // The three files were read, no row in them is bad, and these are their announcements.
 spec fn was_planned(
-  entries: [Entry],
+  announcements: [Announcement],
   loaded: Bank,
   bank_file: cli.File,
   wordings_file: cli.File,
@@ -500,36 +503,36 @@ spec fn was_planned(
           and day_path == day_file.path()
           and wordings.decode(wordings_text) returns known
           and rows.decode(day_text) returns day
-          and schedule.is_plan(entries, loaded, known, day, as_codes)
+          and schedule.is_plan(announcements, loaded, known, day, as_codes)
       }
     }
 }
 
 fn timetable(bank_file: cli.File, wordings_file: cli.File, day_file: cli.File, options: Timetable) {
   // Nothing is created or printed unless every row is good.
-  claim before save_entries(out, loaded, entries, as_codes) {
+  claim before save_announcements(out, loaded, announcements, as_codes) {
     options.out == out
       and as_codes == options.codes
-      and was_planned(entries, loaded, bank_file, wordings_file, day_file, as_codes)
+      and was_planned(announcements, loaded, bank_file, wordings_file, day_file, as_codes)
   }
 
-  claim before print_entries(loaded, entries) {
-    was_planned(entries, loaded, bank_file, wordings_file, day_file, options.codes)
+  claim before print_announcements(loaded, announcements) {
+    was_planned(announcements, loaded, bank_file, wordings_file, day_file, options.codes)
   }
 
   // What's printed has been written, if there's a folder.
-  claim before print_entries(loaded, entries) {
+  claim before print_announcements(loaded, announcements) {
     if options.out is not none {
-      any save_entries(_, from, saved, _) returned _ {
-        identical(from, loaded) and saved == entries
+      any save_announcements(_, from, saved, _) returned _ {
+        identical(from, loaded) and saved == announcements
       }
     }
   }
 
-  claim save_entries.calls.size <= 1
-  claim if succeeds { print_entries returned _ }
-  claim never uses files except [files.read, save_entries]
-  claim never uses Stdout except [print_entries]
+  claim save_announcements.calls.size <= 1
+  claim if succeeds { print_announcements returned _ }
+  claim never uses files except [files.read, save_announcements]
+  claim never uses Stdout except [print_announcements]
 
   loaded = load_bank(bank_file)
   known = wordings.decode(io.read(wordings_file.path())) catch Malformed(problem) {
@@ -540,7 +543,7 @@ fn timetable(bank_file: cli.File, wordings_file: cli.File, day_file: cli.File, o
     fail Refusal.about_line(day_file, problem.line, problem.reason)
   }
 
-  entries = schedule.plan(loaded, known, day, options.codes) catch refused {
+  announcements = schedule.plan(loaded, known, day, options.codes) catch refused {
     var refusals = refused.problems.map(problem => {
       Refusal.about_line(day_file, problem.line, "id \"{problem.id}\": {problem.reason}")
     })
@@ -549,8 +552,11 @@ fn timetable(bank_file: cli.File, wordings_file: cli.File, day_file: cli.File, o
     fail Refusal.all(refusals)
   }
 
-  if options.out is some(out) { save_entries(out, loaded, entries, options.codes) }
-  print_entries(loaded, entries)
+  if options.out is some(out) {
+    save_announcements(out, loaded, announcements, options.codes)
+  }
+
+  print_announcements(loaded, announcements)
 }
 
 fn run(command: Command) {

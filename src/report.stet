@@ -5,14 +5,14 @@ import ./bank { Bank }
 import ./coder { Coding }
 import ./distortion { squared_error }
 import ./names
-import ./schedule { Entry }
+import ./schedule { Announcement }
 
-// A recording's row in a build's table, and its line below the table if it was shortened.
-pub data Row { cells: List<Text>, cut: Text? }
+// A recording's cells in a build's table, and its line below the table if it was shortened.
+pub data CodingSummary { cells: List<Text>, cut: Text? }
 
-pub fn coding_row(name: Str, full_size: Size, kept: [i16], coding: Coding) -> Row {
+pub fn summarize_coding(name: Str, full_size: Size, kept: [i16], coding: Coding) -> CodingSummary {
   signal = squared_error(kept.size, kept, [])
-  Row {
+  CodingSummary {
     cells: [
       name,
       "{kept.size}",
@@ -30,14 +30,14 @@ fn cut_line(name: Str, full_size: Size, kept_size: Size) -> Text? {
   "{name}: cut from {full_size} to {kept_size} samples"
 }
 
-pub fn codings(rows: [Row]) -> Text {
+pub fn codings(summaries: [CodingSummary]) -> Text {
   heading: List<Text> = ["fragment", "samples", "tail", "greedy", "searched", "used"]
-  cells = [heading] + rows.map(row => row.cells)
+  cells = [heading] + summaries.map(summary => summary.cells)
 
-  // As a table of one column, these show a name's control characters just as its row does.
+  // As a table of one column, these show a name's control characters just as the first does.
   var cuts = List<List<Text>>()
-  for row in rows {
-    if row.cut is some(line) { cuts.push([line]) }
+  for summary in summaries {
+    if summary.cut is some(line) { cuts.push([line]) }
   }
 
   unicode.format_table(cells, [:left, :right, :right, :right, :right])
@@ -45,19 +45,19 @@ pub fn codings(rows: [Row]) -> Text {
 }
 
 pub fn contents(bank: Bank) -> Text {
-  var rows: List<List<Text>> = [["fragment", "seconds", "bytes"]]
+  var cells: List<List<Text>> = [["fragment", "seconds", "bytes"]]
   for name, fragment in bank.fragments {
-    rows.push([name, seconds(fragment.sample_count(), bank.rate), "{fragment.bytes.size}"])
+    cells.push([name, seconds(fragment.sample_count(), bank.rate), "{fragment.bytes.size}"])
   }
 
-  summary = "{bank.fragments.size.with_noun("fragment", "fragments")} at {bank.rate} Hz\n"
-  unicode.format_table(rows, [:left, :right, :right]) + summary
+  footer = "{bank.fragments.size.with_noun("fragment", "fragments")} at {bank.rate} Hz\n"
+  unicode.format_table(cells, [:left, :right, :right]) + footer
 }
 
 // The line that's printed for one of a timetable's rows.
-pub fn entry_line(bank: Bank, entry: Entry) -> Text {
-  sample_count = announcement.sample_count(bank, names.escaped_for_older_banks(entry.words))
-  "{entry.id}\t{seconds(sample_count, bank.rate)}\t{entry.words.join(" ")}\n"
+pub fn announcement_line(bank: Bank, planned: Announcement) -> Text {
+  sample_count = announcement.sample_count(bank, names.escaped_for_older_banks(planned.words))
+  "{planned.id}\t{seconds(sample_count, bank.rate)}\t{planned.words.join(" ")}\n"
 }
 
 fn seconds(sample_count: i128, rate: Int) -> Text { (F64(sample_count) / F64(rate)).to_fixed(3) }

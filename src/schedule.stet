@@ -5,31 +5,32 @@ import ./names
 import ./rows { Row }
 import ./wordings { Filled, Wording }
 
-pub data Entry { id: Text, words: List<Text> }
+// What one row comes to.
+pub data Announcement { id: Text, words: List<Text> }
 
 // A bad row, or a missing fragment and the first row that needs it.
 pub data Problem { line: Int, id: Text, reason: Text }
 
 pub data Refused { problems: List<Problem> }
 
-// No row is bad, and each entry has its row's id and words.
+// No row is bad, and each announcement has its row's id and words.
 pub spec fn is_plan(
-  entries: [Entry],
+  announcements: [Announcement],
   bank: Bank,
   wordings: Map<Text, Wording>,
   rows: [Row],
   as_codes: Bool,
 ) -> Bool {
   are_good(bank, wordings, rows, as_codes)
-    and entries.size == rows.size
-    and every at, row in rows { is_entry_for(entries[at], wordings, row) }
+    and announcements.size == rows.size
+    and every at, row in rows { is_announcement_for(announcements[at], wordings, row) }
 }
 
-spec fn is_entry_for(entry: Entry, wordings: Map<Text, Wording>, row: Row) -> Bool {
-  entry.id == row.id
+spec fn is_announcement_for(planned: Announcement, wordings: Map<Text, Wording>, row: Row) -> Bool {
+  planned.id == row.id
     and wordings.get(row.wording) is some(wording)
     and wording.fill(row.cells) returns _
-    and entry.words == wording.fill(row.cells).words
+    and planned.words == wording.fill(row.cells).words
 }
 
 spec fn are_good(bank: Bank, wordings: Map<Text, Wording>, rows: [Row], as_codes: Bool) -> Bool {
@@ -54,18 +55,23 @@ spec fn is_sayable(bank: Bank, filled: Filled, as_codes: Bool) -> Bool {
     and announcement.can_be_said(bank, names.escaped_for_older_banks(filled.words), as_codes)
 }
 
-pub fn plan(bank: Bank, wordings: Map<Text, Wording>, rows: [Row], as_codes: Bool) -> List<Entry> {
+pub fn plan(
+  bank: Bank,
+  wordings: Map<Text, Wording>,
+  rows: [Row],
+  as_codes: Bool,
+) -> List<Announcement> {
   claim succeeds == are_good(bank, wordings, rows, as_codes)
   claim if succeeds { is_plan(result, bank, wordings, rows, as_codes) }
 
-  var entries = List<Entry>(), problems = List<Problem>()
+  var announcements = List<Announcement>(), problems = List<Problem>()
   var first_uses = Map<Text, Size>(), missing = Set<Text>()
   for at, row in rows {
-    invariant entries.size == at
+    invariant announcements.size == at
     invariant problems.is_empty() == are_good(bank, wordings, rows[..at], as_codes)
     invariant if problems.is_empty() {
       missing.is_empty() and every done in 0..at {
-        is_entry_for(entries[done], wordings, rows[done])
+        is_announcement_for(announcements[done], wordings, rows[done])
           and first_uses.has(rows[done].id.lower_ascii())
       }
     }
@@ -98,11 +104,11 @@ pub fn plan(bank: Bank, wordings: Map<Text, Wording>, rows: [Row], as_codes: Boo
       missing.add(name)
     }
 
-    entries.push(Entry { id: row.id, words })
+    announcements.push(Announcement { id: row.id, words })
   }
 
   if not problems.is_empty() { fail Refused { problems } }
-  entries
+  announcements
 }
 
 fn problem(row: Row, reason: Str) -> Problem { Problem { line: row.line, id: row.id, reason } }

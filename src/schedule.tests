@@ -9,11 +9,11 @@ const wordings_file = """
 // Gives each announcement, or else each problem.
 fn outcome(lines: [Str], as_codes: Bool = false, bank: Bank = line_bank()) -> List<Text> {
   day = rows.decode("id,wording,a\n{lines.join("\n")}")
-  entries = plan(bank, wordings.decode(wordings_file), day, as_codes) catch Refused(refused) {
+  announcements = plan(bank, wordings.decode(wordings_file), day, as_codes) catch Refused(refused) {
     return refused.problems.map(found => "{found.line} {found.id}: {found.reason}")
   }
 
-  entries.map(entry => "{entry.id} = {entry.words.join(" ")}")
+  announcements.map(planned => "{planned.id} = {planned.words.join(" ")}")
 }
 
 test "each row is an announcement, in order" {

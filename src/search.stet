@@ -21,7 +21,7 @@ pub data Windows {
 fn Windows.reach(self) -> Int { @size + @lookahead }
 
 // A number for each step. An F32 holds any level exactly, and errors closely enough to rank them.
-type Row = [F32; step_count]
+type PerStep = [F32; step_count]
 
 // 1 for a level that's above the recording, and otherwise 0.
 type Side = Int where 0 <= it < 2
@@ -32,7 +32,7 @@ data Route { from: Step, is_large: Bool }
 // The first and the last route to each step. Only the top step has a third, which isn't searched.
 const routes: [[Route; step_count]; 2] = find_routes()
 
-const route_moves: [Row; 2] = [move_sizes(routes[0]), move_sizes(routes[1])]
+const route_moves: [PerStep; 2] = [move_sizes(routes[0]), move_sizes(routes[1])]
 
 fn find_routes() -> [[Route; step_count]; 2] {
   all = List.filled_by(2 * step_count, at => Route { from: at / 2, is_large: at % 2 == 1 })
@@ -46,14 +46,14 @@ fn find_routes() -> [[Route; step_count]; 2] {
   found
 }
 
-fn move_sizes(routes_in: [Route; step_count]) -> Row {
+fn move_sizes(routes_in: [Route; step_count]) -> PerStep {
   var sizes = [F32(0); step_count]
   for step, route in routes_in { sizes[step] = F32(move_size(route.from, route.is_large)) }
   sizes
 }
 
 // The ends of the surviving sequences, by side and step. An empty place has an infinite error.
-data Survivors { levels: [Row; 2], errors: [Row; 2] }
+data Survivors { levels: [PerStep; 2], errors: [PerStep; 2] }
 
 // How each survivor got through one sample: 4 * its route + 2 * its previous side + 1 if it moved
 // down.
@@ -124,9 +124,9 @@ inline fn Survivors.advance(edit self, sample: F32, edit choices: Choices) {
 }
 
 // Moves each step's number to the steps that its routes lead to.
-inline fn along(routes_in: [Route; step_count], row: Row) -> Row {
+inline fn along(routes_in: [Route; step_count], numbers: PerStep) -> PerStep {
   var arrived = [F32(0); step_count]
-  for step in 0..step_count { arrived[step] = row[routes_in[step].from] }
+  for step in 0..step_count { arrived[step] = numbers[routes_in[step].from] }
   arrived
 }
 
@@ -142,8 +142,8 @@ inline fn moved(level: F32, size: F32, is_down: Bool) -> F32 {
 // Without this, the errors of a quiet passage would be lost in rounding after a loud one.
 inline fn Survivors.subtract_least_error(edit self) {
   var least = F32.infinity()
-  for row in @errors {
-    for error in row {
+  for side_errors in @errors {
+    for error in side_errors {
       if error < least { least = error }
     }
   }

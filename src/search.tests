@@ -93,8 +93,8 @@ test "matches the plain search where the level saturates" {
 }
 
 test "every route is one that the decoder takes" {
-  for row in routes {
-    for step, route in row { expect next_step(route.from, route.is_large) == step }
+  for routes_in in routes {
+    for step, route in routes_in { expect next_step(route.from, route.is_large) == step }
   }
 }
 
