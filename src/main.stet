@@ -1,13 +1,13 @@
-// The command line, and all of the program's reading and writing.
+// The command line, and the four commands.
 import cli
 import cores
-import file_details
 import io
 import system
 import ./announcement { is_announcement }
 import ./bank { Bank }
 import ./fragment { Fragment }
 import ./names
+import ./outputs { is_standard_output, save_announcements, save_bank, write_output }
 import ./refusal { Refusal }
 import ./report
 import ./rows
@@ -60,33 +60,7 @@ Build is cli.Cli { out as "-o --out", max_bytes as "--max-bytes N" }
 Say is cli.Cli { out as "-o --out" }
 Timetable is cli.Cli { out as "-o --out FOLDER" }
 
-type OldContents = nothing | bank | other
-
 data CodedFile { rate: wav.SampleRate, fragment: Fragment, summary: report.CodingSummary }
-
-fn is_standard_output(file: cli.File) -> Bool { io.is_same_file(file.path(), "/dev/stdout") }
-
-fn overwriting(input: cli.File) -> Refusal {
-  Refusal.about(input, "the output would overwrite this input")
-}
-
-fn refuse_to_overwrite(input: cli.File, out: cli.File) {
-  if io.is_same_file(input.path(), out.path()) { fail overwriting(input) }
-}
-
-// What would be lost by saving to `out`. Only an ordinary file has anything to lose.
-fn contents_at(out: cli.File) -> OldContents {
-  stat = io.stat(out.path()) else return :nothing
-  if stat.kind != :file or stat.size == 0 { return :nothing }
-  start = io.open(out.path()).read_exact(0, bank.magic.size)
-  if start is some(bytes) and bytes == bank.magic.bytes { :bank } else { :other }
-}
-
-fn refuse_to_replace_non_bank(out: cli.File) {
-  if contents_at(out) is :other {
-    fail Refusal.about(out, "it isn't a phrase bank, so it won't be replaced")
-  }
-}
 
 // The file was read, and held a recording at this rate. The fragment is the chosen coding of as
 // much of that recording as fits, once it's faded, which is at least one sample.
@@ -148,29 +122,6 @@ fn name_files(files: [cli.File]) -> Map<Text, cli.File> {
   named
 }
 
-// The system has said that there's no ordinary file here, or that it's empty or begins as a bank.
-spec fn was_found_replaceable(path: Path) -> Bool {
-  any io.stat(asked) returned found {
-    asked == path
-      and if found is some(stat) and stat.kind == :file and stat.size > 0 {
-        any io.File.read_exact(file, at, _) returned start {
-          file.name == path.display() and at == 0 and start is some(bytes) and bytes == "EKI1".bytes
-        }
-      }
-  }
-}
-
-fn save_bank(out: cli.File, built: Bank) {
-  claim before io.save(path, _, _) { was_found_replaceable(path) }
-  claim before io.save(path, saved, _) { path == out.path() and saved == bank.file_bytes(built) }
-  claim if succeeds { io.save returned _ }
-  claim never uses files except [files.read, io.save]
-
-  encoded = bank.encode(built)
-  refuse_to_replace_non_bank(out)  // A file may have been put there since the build began.
-  io.save(out.path(), encoded)
-}
-
 fn build(files: Recordings, options: Build) {
   // The bank has the coding of as much of each recording as fits, under its name, and nothing else.
   claim before save_bank(out, built) {
@@ -221,8 +172,8 @@ fn build(files: Recordings, options: Build) {
   claim never uses files except [files.read, save_bank]
   claim never uses Stdout except [io.with_stdout]
 
-  refuse_to_replace_non_bank(options.out)
-  for file in files { refuse_to_overwrite(file, options.out) }
+  outputs.refuse_unless_build_may_replace(options.out)
+  for file in files { outputs.refuse_input_as_output(file, options.out) }
   named = name_files(files).entry_list()
   coded_files = cores.map(named, entry => code_file(entry.key, entry.value, options.max_bytes))
   spec all_coded = coded_files
@@ -259,82 +210,6 @@ fn load_bank(file: cli.File) -> Bank {
   bank.decode(io.read(file.path())) catch bank.Problem(problem) {
     fail Refusal.about(file, problem.message)
   }
-}
-
-const stream_names: List<Text> = [
-  "/dev/stdout", "/dev/fd/1", "/proc/self/fd/1",
-  "/dev/stderr", "/dev/fd/2", "/proc/self/fd/2",
-]
-
-// These are written in order and never replaced, even if the shell has sent them to a file. That
-// file's own name would replace it, so `is_standard_output` won't do here.
-fn names_a_stream(out: cli.File) -> Bool {
-  if stream_names.has(out.text()) { return true }
-  target = file_details.link_target(out.path()) catch e {
-    // It's no link, or else a descriptor such as /dev/fd/3, whose target the limits hide.
-    if e.reason is :missing | :invalid | :denied { return false }
-    fail e
-  }
-
-  stream_names.has(system.decode_file_name(target))
-}
-
-fn refuse_to_lose_contents(out: cli.File, may_replace: Bool) {
-  reason = match contents_at(out) {
-    :nothing => return
-    :bank => "it's a phrase bank, so it won't be replaced"
-    :other if may_replace => return
-    :other => "it isn't empty, so it won't be replaced without --replace"
-  }
-
-  fail Refusal.about(out, reason)
-}
-
-// The system has said that there's no ordinary file here, or that it's empty, or else that it
-// doesn't begin as a bank and the user has asked to replace it.
-spec fn was_found_expendable(path: Path, may_replace: Bool) -> Bool {
-  any io.stat(asked) returned found {
-    asked == path
-      and if found is some(stat) and stat.kind == :file and stat.size > 0 {
-        may_replace and any io.File.read_exact(file, at, size) returned start {
-          file.name == path.display()
-            and at == 0
-            and size == 4
-            and if start is some(bytes) { bytes != "EKI1".bytes }
-        }
-      }
-  }
-}
-
-// Returns false if the name is taken, even by a file that arrives during the save.
-fn save_if_new(out: cli.File, output: [u8]) -> Bool {
-  if io.exists(out.path()) { return false }
-  io.save_new(out.path(), output) catch io.Error { reason: :exists, .. } { return false }
-  true
-}
-
-fn write_output(out: cli.FileOrDash, output: [u8], may_replace: Bool) {
-  claim before io.save_or_print(path, _) {
-    if out.file() is some(named) {
-      names_a_stream(named) returned true or was_found_expendable(named.path(), may_replace)
-    } else {
-      path is none
-    }
-  }
-
-  claim before io.save_or_print(path, _) { path == out.path() }
-  claim before io.save_new(path, saved, _) { out.path() == path and saved == output }
-  claim if succeeds { (io.save_new returned _) or (io.save_or_print returned _) }
-  claim if succeeds and out.path() is none { io.printed() == output }
-  claim never uses files except [files.read, io.save_new, io.save_or_print]
-  claim never uses Stdout except [io.save_or_print]
-
-  if out.file() is some(named) and not names_a_stream(named) {
-    if save_if_new(named, output) { return }
-    refuse_to_lose_contents(named, may_replace)
-  }
-
-  io.save_or_print(out.path(), add => add(output))
 }
 
 fn say(file: cli.File, wanted: Names, options: Say) {
@@ -383,9 +258,9 @@ fn say(file: cli.File, wanted: Names, options: Say) {
   claim never uses Stdout except [write_output]
 
   if options.out.file() is some(out) {
-    refuse_to_overwrite(file, out)
-  } else if is_standard_output(file) {
-    fail overwriting(file)
+    outputs.refuse_input_as_output(file, out)
+  } else {
+    outputs.refuse_input_as_standard_output(file)
   }
 
   loaded = load_bank(file)
@@ -404,74 +279,6 @@ fn say(file: cli.File, wanted: Names, options: Say) {
 fn list(file: cli.File) {
   loaded = load_bank(file)
   io.with_stdout(add => add(report.contents(loaded)))
-}
-
-// Something is there, and it isn't an empty folder. That may be a link that leads nowhere.
-fn is_taken(out: cli.File) -> Bool {
-  if not io.exists(out.path()) { return false }
-  stat = io.stat(out.path()) else return true
-  stat.kind != :folder or not io.list_names(out.path()).is_empty()
-}
-
-fn taken(out: cli.File) -> Refusal { Refusal.about(out, "it isn't an empty folder") }
-
-fn save_announcement(folder: io.Folder, loaded: Bank, planned: Announcement, as_codes: Bool) {
-  // The file is named after the row, and meets the same rule as what `say` writes.
-  claim before io.Folder.save_new(into, name, output, _, _) {
-    into.name == folder.name
-      and name == planned.id + (if as_codes { ".codes" } else { ".wav" })
-      and is_announcement(output, loaded, names.escaped_for_older_banks(planned.words), as_codes)
-  }
-
-  claim if succeeds { io.Folder.save_new returned _ }
-  claim never uses files except [io.Folder.save_new]
-
-  output = announcement.render(
-    loaded,
-    names.escaped_for_older_banks(planned.words),
-    as_codes,
-  ) catch _ {
-    panic("every row was checked")
-  }
-
-  extension = if as_codes { "codes" } else { "wav" }
-  folder.save_new("{planned.id}.{extension}", output, durable: false)
-}
-
-fn save_announcements(out: cli.File, loaded: Bank, announcements: [Announcement], as_codes: Bool) {
-  claim before io.Folder.open_or_create(path) { path == out.path() }
-  claim before save_announcement(folder, from, planned, is_codes) {
-    identical(from, loaded)
-      and announcements.has(planned)
-      and is_codes == as_codes
-      and (any io.Folder.open_or_create(_) returned opened { opened.name == folder.name })
-      and any io.Folder.list_names(listed, below) returned found {
-        listed.name == folder.name and below == "" and found.size == 0
-      }
-  }
-
-  claim if succeeds {
-    every planned in announcements { save_announcement(planned: planned) returned _ }
-  }
-
-  // None of these can replace a file.
-  claim never uses files except [
-    files.read,
-    io.Folder.open_or_create,
-    io.Folder.lock,
-    io.Folder.sync_tree,
-    save_announcement,
-  ]
-
-  if is_taken(out) { fail taken(out) }
-  folder = io.Folder.open_or_create(out.path())
-
-  // Another run may have found the folder empty too.
-  _lock = folder.lock()
-  if not folder.list_names().is_empty() { fail taken(out) }
-
-  _ = cores.map(announcements, planned => save_announcement(folder, loaded, planned, as_codes))
-  folder.sync_tree()  // This is far quicker than a sync for each file.
 }
 
 fn print_announcements(loaded: Bank, announcements: [Announcement]) {
@@ -548,7 +355,10 @@ fn timetable(bank_file: cli.File, wordings_file: cli.File, day_file: cli.File, o
       Refusal.about_line(day_file, problem.line, "id \"{problem.id}\": {problem.reason}")
     })
 
-    if options.out is some(out) and is_taken(out) { refusals.push(taken(out)) }
+    if options.out is some(out) and outputs.is_folder_taken(out) {
+      refusals.push(outputs.folder_taken(out))
+    }
+
     fail Refusal.all(refusals)
   }
 
