@@ -5,11 +5,14 @@ import server/scenarios {
   write_file,
 }
 import unicode
+import ./bank
 import ./chimes
 import ./coder
 import ./fade
+import ./fragment { Fragment }
 import ./line { line_bank }
 import ./voices { cut_tone, padded_tone, vowel }
+import ./wav
 
 fn record(path: Str, samples: List<i16>, rate: wav.SampleRate = 8000) {
   write_file(path, wav.encode(wav.Audio { rate, samples }))
