@@ -1,4 +1,4 @@
-import ./voices { vowel, word }
+import ./recordings { vowel, word }
 
 test "the search at least halves the greedy error on a voice" {
   coding = encode(vowel(1000, each(300.0, 5000.0, 32000.0)))

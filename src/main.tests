@@ -6,20 +6,15 @@ import server/scenarios {
 }
 import unicode
 import ./bank
-import ./chimes
 import ./coder
-import ./fade
-import ./fragment { Fragment }
 import ./line { line_bank }
-import ./voices { cut_tone, padded_tone, vowel }
+import ./recordings as voices {
+  chime, cut_tone, desu, fragment_of, late, melody, padded_tone, vowel,
+}
 import ./wav
 
 fn record(path: Str, samples: List<i16>, rate: wav.SampleRate = 8000) {
   write_file(path, wav.encode(wav.Audio { rate, samples }))
-}
-
-fn fragment_of(samples: List<i16>) -> Fragment {
-  coder.encode(fade.faded(wav.Audio { rate: 8000, samples }).samples).fragment
 }
 
 fn contents(path: Str) -> List<u8> { read_file_bytes(path) else panic("{path} is missing") }
@@ -52,7 +47,7 @@ test "build writes a bank, and reports on each fragment" with scenarios {
 
     saved = bank.decode(contents("bank"))
     expect saved.rate == 8000 and saved.fragments.keys() == ["新宿", "pause", "ramp"]
-    expect saved.fragments["新宿"] == fragment_of(vowel(150, 9000.0))
+    expect saved.fragments["新宿"] == fragment_of(8000, vowel(150, 9000.0))
     expect saved.fragments["ramp"].play()[..4] == [0, 2, 8, -2]
   })
 }
@@ -322,10 +317,10 @@ test "whatever fails, the bank is the old one or the new one" with scenarios {
 
 fn with_chimes(scene: fn()) {
   scenarios.run(main, autostart: false, () => {
-    record("chime.wav", chimes.chime, rate: 10000)
-    record("melody.wav", chimes.melody, rate: 10000)
-    record("late.wav", chimes.late, rate: 10000)
-    record("desu.wav", chimes.desu, rate: 10000)
+    record("chime.wav", chime, rate: 10000)
+    record("melody.wav", melody, rate: 10000)
+    record("late.wav", late, rate: 10000)
+    record("desu.wav", desu, rate: 10000)
     scene()
   })
 }
@@ -474,7 +469,7 @@ fn said(words: Str) -> List<i16> {
 
 test "an announcement is its fragments, each as it sounds alone" with scenarios {
   with_bank(() => {
-    expect said("です") == fragment_of(vowel(75, 500.0)).play()
+    expect said("です") == fragment_of(8000, vowel(75, 500.0)).play()
     expect said("新宿 pause 新宿 です")
       == said("新宿") + said("pause") + said("新宿") + said("です")
   })

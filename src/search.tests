@@ -1,4 +1,4 @@
-import ./voices { vowel, word }
+import ./recordings { vowel, word }
 
 // A sequence of codes, which is kept as its last code and the place of the attempt that it extends.
 data Attempt { state: State, error: Int = 0, code: Code = 0, parent: Int = 0 }

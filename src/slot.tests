@@ -1,9 +1,4 @@
-import ./fragment { Fragment }
-import ./voices { cut_tone, padded_tone, word }
-
-fn fragment_of(rate: wav.SampleRate, samples: [i16]) -> Fragment {
-  coder.encode(fade.faded(Audio { rate, samples }).samples).fragment
-}
+import ./recordings { cut_tone, fragment_of, padded_tone, word }
 
 // The samples that are kept, and the bytes that they take.
 fn sizes(samples: [i16], max_bytes: SlotSize?) -> (Int, Int) {

@@ -1,5 +1,5 @@
 import codec
-import ./voices { word }
+import ./recordings { word }
 
 fn from_hex(digits: Str) -> List<u8> {
   codec.from_hex(digits.replace(" ", "")) else panic("it isn't hex")
