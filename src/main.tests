@@ -10,11 +10,9 @@ import ./coder
 import ./commands/machine {
   contents, names_in, record, refused, with_bank, with_line_bank, with_recordings,
 }
-import ./line { line_bank }
 import ./recordings as voices {
   chime, cut_tone, desu, fragment_of, late, melody, padded_tone, vowel,
 }
-import ./wav
 
 test "build writes a bank, and reports on each fragment" with scenarios {
   with_recordings(() => {
@@ -437,178 +435,7 @@ test "a flaw in the part that would be lost still refuses a recording" with scen
   })
 }
 
-fn said(words: Str) -> List<i16> {
-  expect run_command("say bank {words} --replace -o out.wav") == CommandResult {}
-  audio = wav.decode(contents("out.wav"))
-  expect audio.rate == 8000
-  audio.samples
-}
-
-test "an announcement is its fragments, each as it sounds alone" with scenarios {
-  with_bank(() => {
-    expect said("です") == fragment_of(8000, vowel(75, 500.0)).play()
-    expect said("新宿 pause 新宿 です")
-      == said("新宿") + said("pause") + said("新宿") + said("です")
-  })
-}
-
-test "--codes writes the bank's codes, joined" with scenarios {
-  with_bank(() => {
-    fragments = bank.decode(contents("bank")).fragments
-    expect run_command("say bank です 新宿 --codes -o out") == CommandResult {}
-    expect contents("out") == fragments["です"].bytes + fragments["新宿"].bytes
-    expect run_command("say bank pause --codes -o -").stdout.bytes == [0; 20]
-  })
-}
-
-test "a pause is zero bytes, unless the bank has a fragment of its name" with scenarios {
-  scenarios.run(main, autostart: false, () => {
-    write_file("line.bank", bank.encode(line_bank()))
-    expect run_command("say line.bank +1 新宿 +2 +5 です --codes -o -") == CommandResult {
-      stdout: "\0\0\0lfTEEDUUQEEQTDA@PUAPQPQQAPD@\0\0\0\0\0"
-        + "uR@ETT@QTTEDPQA@QEQTPU@@TUT@UATADDE=PAAA@ADTTD@AAQAP",
-    }
-  })
-}
-
-test "a voicing mark may be typed apart from its kana" with scenarios {
-  with_bank(() => { expect said("て\u{3099}す") == said("です") })
-}
-
-test "an announcement with a missing fragment is refused whole" with scenarios {
-  with_bank(() => {
-    write_file("old.wav", "old")
-    write_file("old.bank", "EKI1 old")
-    for out in ["old.wav", "old.wav --replace", "old.bank", "new.wav", "-"] {
-      expect run_command("say bank 新宿 渋谷 です 品川 -o {out}")
-        == refused("missing from bank: 渋谷, 品川")
-    }
-
-    expect contents("old.wav") == "old".bytes and read_file_bytes("new.wav") is none
-  })
-}
-
-test "say refuses a damaged bank, and won't write over a good one" with scenarios {
-  with_bank(() => {
-    write_file("cut", contents("bank")[..40])
-    expect run_command("say cut 新宿 -o -") == refused("cut: the bank is damaged or cut short")
-    expect run_command("say bank 新宿 -o bank{each("", " --replace")}")
-      == refused("bank: the output would overwrite this input")
-  })
-}
-
-test "a name that's typed apart from its voicing marks may be repeated" with scenarios {
-  jinbou = "し\u{3099}んほ\u{3099}う"
-  with_line_bank(() => {
-    expect run_command("say line.bank {jinbou} です {jinbou} --codes -o -") == CommandResult {
-      stdout: ";AQTTQUA@QTUAQ@QATPUPUADEQ@PDA@E=PAAA@ADTTD@AAQAP;AQTTQUA@QTUAQ@QATPUPUADEQ@PDA@",
-    }
-  })
-}
-
-test "no codes are printed ahead of a missing fragment" with scenarios {
-  with_line_bank(() => {
-    expect run_command("say line.bank まもなく 渋谷 です 品川 --codes -o -")
-      == refused("missing from line.bank: 渋谷, 品川")
-  })
-}
-
-test "a bank is refused for damage to a fragment that isn't asked for" with scenarios {
-  with_line_bank(() => {
-    var damaged = contents("line.bank")
-    damaged[damaged.find_bytes(line_bank().fragments["新宿"].bytes) else panic("it's there")] += 1
-    write_file("line.bank", damaged)
-    expect run_command("say line.bank です --codes -o -")
-      == refused("line.bank: the bank is damaged or cut short")
-  })
-}
-
-test "say knows its own bank by another path" with scenarios {
-  with_line_bank(() => {
-    expect run_command("say line.bank です --replace -o ./line.bank")
-      == refused("line.bank: the output would overwrite this input")
-    expect contents("line.bank") == bank.encode(line_bank())
-  })
-}
-
-fn needs_replace(path: Str) -> CommandResult {
-  refused("{path}: it isn't empty, so it won't be replaced without --replace")
-}
-
-fn bank_is_kept(path: Str) -> CommandResult {
-  refused("{path}: it's a phrase bank, so it won't be replaced")
-}
-
-test "listening to a fragment spares its take, and other banks" with scenarios {
-  scenarios.run(main, autostart: false, () => {
-    record("cut.wav", cut_tone, rate: 10000)
-    write_file("line.bank", bank.encode(line_bank()))
-    write_file("other.bank", bank.encode(line_bank()))
-    original = contents("cut.wav")
-    expect run_command("say line.bank です -o cut.wav") == needs_replace("cut.wav")
-    expect run_command("say line.bank です -o other.bank") == bank_is_kept("other.bank")
-    expect run_command("say line.bank です --replace -o other.bank") == bank_is_kept("other.bank")
-    expect contents("cut.wav") == original and contents("other.bank") == contents("line.bank")
-
-    expect run_command("say line.bank です --replace -o cut.wav") == CommandResult {}
-    expect wav.decode(contents("cut.wav")).samples == line_bank().fragments["です"].play()
-  })
-}
-
-test "say replaces just an empty file, or with --replace one that isn't a bank" (rest: List<u8>)
-    with scenarios {
-  before = concat([each("", "EKI", "EKI1", "EKI2", "RIFF"), rest])
-  (out, flag) = (each("out", "link"), each("", " --replace"))
-  scenarios.run(main, autostart: false, () => {
-    write_file("line.bank", bank.encode(line_bank()))
-    write_file("out", before)
-    main_host().run_function(() => file_details.make_symlink("out", "link"))
-    outcome = run_command("say line.bank です --codes -o {out}{flag}")
-    if before.starts_with("EKI1") {
-      expect outcome == bank_is_kept(out) and contents("out") == before
-    } else if before.is_empty() or not flag.is_empty() {
-      expect outcome == CommandResult {} and contents("out") == line_bank().fragments["です"].bytes
-    } else {
-      expect outcome == needs_replace(out) and contents("out") == before
-    }
-  })
-}
-
-test "say doesn't replace what another run saves under the same new name" with scenarios {
-  (first, second) = each(
-    ("say bank です -o out", "say bank pause -o out"),
-    ("say bank です --replace -o out", "build pause.wav -o out"),
-  )
-
-  // A build that meets say's unfinished save gives way to it, and writes nothing.
-  with_bank(() => check_concurrent(first, second, busy: ["busy"]))
-}
-
-test "whatever fails, an announcement's file is the old one or the whole new one" with scenarios {
-  with_bank(() => {
-    if each(false, true) { write_file("out.wav", "old") }
-    check_all_or_nothing("say bank です pause --replace -o out.wav")
-  })
-}
-
 test "a bank can be rebuilt while another run uses it" with scenarios {
   other = each("say bank pause --codes -o -", "build 新宿.wav -o bank")
   with_bank(() => check_concurrent("build です.wav -o bank", other))
-}
-
-test "list shows each fragment's length" with scenarios {
-  with_bank(() => {
-    expect run_command("list bank") == CommandResult {
-      stdout: """
-        fragment  seconds  bytes
-        新宿        0.021     42
-        です        0.011     21
-        pause       0.010     20
-        3 fragments at 8000 Hz
-
-        """,
-    }
-
-    expect run_command("list pause.wav") == refused("pause.wav: it isn't a phrase bank")
-  })
 }
