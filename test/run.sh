@@ -2,6 +2,19 @@
 # Tries the built program, $PROGRAM, on real files. It runs in an empty folder.
 set -eu
 
+# Usage: refused MESSAGE ARGUMENT...
+# The program exits with 1, and gives just this message.
+refused() {
+  message=$1
+  shift
+  code=0
+  "$PROGRAM" "$@" 2> err || code=$?
+  if [ "$code" != 1 ] || [ "$(cat err)" != "ekiphrase: $message" ]; then
+    echo "$*: expected \"$message\", but it exited with $code and said:" | cat - err >&2
+    exit 1
+  fi
+}
+
 python3 "$(dirname "$0")/voice.py" recordings mamonaku shinjuku desu
 "$PROGRAM" build recordings/*.wav -o line.bank > report
 [ "$(grep -c ' searched$' report)" = 3 ]
@@ -15,10 +28,7 @@ for name in mamonaku shinjuku shinjuku desu; do
 done > separately
 tail -c +45 arrival.wav | cmp - separately
 
-code=0
-"$PROGRAM" say line.bank mamonaku shibuya desu -o refused.wav 2> err || code=$?
-[ "$code" = 1 ]
-[ "$(cat err)" = "ekiphrase: missing from line.bank: shibuya" ]
+refused "missing from line.bank: shibuya" say line.bank mamonaku shibuya desu -o refused.wav
 [ ! -e refused.wav ]
 
 # A bank that's sent down a pipe has no report mixed into it.
@@ -28,11 +38,9 @@ code=0
 cp recordings/desu.wav take.wav
 ln -s take.wav link.bank
 for out in take.wav link.bank /dev/stdout /dev/fd/3; do
-  code=0
-  "$PROGRAM" build recordings/shinjuku.wav -o "$out" 1<> take.wav 3<> take.wav 2> err || code=$?
+  refused "$out: it isn't a phrase bank, so it won't be replaced" \
+    build recordings/shinjuku.wav -o "$out" 1<> take.wav 3<> take.wav
   cmp take.wav recordings/desu.wav
-  [ "$code" = 1 ]
-  [ "$(cat err)" = "ekiphrase: $out: it isn't a phrase bank, so it won't be replaced" ]
 done
 
 # A device, and a file that the shell has just emptied, have nothing to lose.
@@ -44,30 +52,22 @@ cmp redirected.bank line.bank
 # pipe waits until the build is reading from it.
 mkfifo slow.wav
 timeout 60 sh -c '{ cp take.wav late.wav; cat take.wav; } > slow.wav' &
-code=0
-"$PROGRAM" build slow.wav -o late.wav 2> err || code=$?
+refused "late.wav: it isn't a phrase bank, so it won't be replaced" build slow.wav -o late.wav
 wait $!
 cmp late.wav take.wav
-[ "$code" = 1 ]
-[ "$(cat err)" = "ekiphrase: late.wav: it isn't a phrase bank, so it won't be replaced" ]
 
 # An announcement isn't added to its own bank, however standard output is spelled.
 for out in /dev/stdout -; do
   cp line.bank own.bank
-  code=0
-  "$PROGRAM" say own.bank desu -o "$out" >> own.bank 2> err || code=$?
+  refused "own.bank: the output would overwrite this input" say own.bank desu -o "$out" >> own.bank
   cmp own.bank line.bank
-  [ "$code" = 1 ]
-  [ "$(cat err)" = "ekiphrase: own.bank: the output would overwrite this input" ]
 done
 
 # An announcement spares a take, also one that the shell has opened.
 for out in take.wav link.bank /dev/fd/3; do
-  code=0
-  "$PROGRAM" say line.bank desu -o "$out" >> take.wav 3<> take.wav 2> err || code=$?
+  refused "$out: it isn't empty, so it won't be replaced without --replace" \
+    say line.bank desu -o "$out" >> take.wav 3<> take.wav
   cmp take.wav recordings/desu.wav
-  [ "$code" = 1 ]
-  [ "$(cat err)" = "ekiphrase: $out: it isn't empty, so it won't be replaced without --replace" ]
 done
 
 # A stream needs no --replace, though it goes to the end of a file. Nor does a device or a pipe.
@@ -89,22 +89,19 @@ wait $!
 # A name in Shift JIS is refused, since nobody could ask for it. This one is 新宿.
 shinjuku=$(printf '\220V\217h.wav')
 cp recordings/shinjuku.wav "$shinjuku"
-code=0
-"$PROGRAM" build recordings/desu.wav "$shinjuku" -o refused.bank > report 2> err || code=$?
-[ "$code" = 1 ]
-[ "$(cat err)" = "ekiphrase: \x{90}V\x{8f}h.wav: its name isn't UTF-8, so rename it in UTF-8" ]
+refused "\x{90}V\x{8f}h.wav: its name isn't UTF-8, so rename it in UTF-8" \
+  build recordings/desu.wav "$shinjuku" -o refused.bank > report
 [ ! -e refused.bank ]
 [ ! -s report ]
 
 # So is a name with U+10FE90, which would be saved as other bytes. A folder's name may have it.
 private=$(printf '\364\217\272\220')
+shown='\x{f4}\x{8f}\x{ba}\x{90}'
 mkdir "$private"
 cp take.wav "$private/eki$private.wav"
 cp take.wav "$private/eki.$private"
-code=0
-"$PROGRAM" build "$private/eki$private.wav" -o refused.bank 2> err || code=$?
-[ "$code" = 1 ]
-grep -q '/eki.*\.wav: its name has a character from U+10FE80 to U+10FEFF, so rename it$' err
+refused "$shown/eki$shown.wav: its name has a character from U+10FE80 to U+10FEFF, so rename it" \
+  build "$private/eki$private.wav" -o refused.bank
 [ ! -e refused.bank ]
 "$PROGRAM" build "$private/eki.$private" -o eki.bank > report
 "$PROGRAM" say eki.bank eki -o - | cmp - said.wav
@@ -122,9 +119,6 @@ done
 
 ln -s nowhere dangling
 for out in linked dangling dangling/ slow.wav /dev/null line.bank line.bank/; do
-  code=0
-  "$PROGRAM" timetable line.bank wordings day.csv -o "$out" > listing 2> err || code=$?
-  [ "$code" = 1 ]
-  [ "$(cat err)" = "ekiphrase: $out: it isn't an empty folder" ]
+  refused "$out: it isn't an empty folder" timetable line.bank wordings day.csv -o "$out" > listing
   [ ! -s listing ]
 done
