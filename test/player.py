@@ -8,8 +8,8 @@ import pathlib
 import random
 import subprocess
 import wave
-import zlib
 
+import bank_file
 import voice
 
 SMALL_MOVES = [
@@ -62,31 +62,6 @@ def largest_jump(levels):
     return max(abs(second - first) for first, second in zip(levels, levels[1:]))
 
 
-def read_bank(file):
-    assert file[:8] == b"EKI1" + voice.RATE.to_bytes(4, "little")
-    assert file[-4:] == zlib.crc32(file[:-4]).to_bytes(4, "little")
-    at, fields = 8, []
-    while at < len(file) - 4:
-        size = shift = 0
-        while shift == 0 or file[at - 1] >= 128:
-            size |= file[at] % 128 << shift
-            at, shift = at + 1, shift + 7
-        fields.append(file[at:at + size])
-        at += size
-    return {name.decode(): codes for name, codes in zip(fields[::2], fields[1::2])}
-
-
-def write_bank(name, packed):
-    file = bytearray(b"EKI1" + voice.RATE.to_bytes(4, "little"))
-    for field in (name.encode(), packed):
-        size = len(field)
-        while size >= 128:
-            file.append(128 + size % 128)
-            size //= 128
-        file += bytes([size]) + field
-    return file + zlib.crc32(file).to_bytes(4, "little")
-
-
 def run(*arguments):
     command = [os.environ["PROGRAM"], *arguments]
     return subprocess.run(command, check=True, stdout=subprocess.PIPE).stdout
@@ -121,7 +96,7 @@ for name, recording in everything.items():
     voice.save(f"{name}.wav", recording)
 run("build", *(f"{name}.wav" for name in everything), "-o", "bank")
 
-fragments = read_bank(pathlib.Path("bank").read_bytes())
+fragments = bank_file.read("bank")
 assert list(fragments) == list(everything)
 alone = {name: play(codes) for name, codes in fragments.items()}
 for name, recording in everything.items():
@@ -153,7 +128,7 @@ for slot in (1, 2, 13, 50, 53, 1024, 1057, 3160):
         f"{name}: cut from {len(takes[name])} to {kept[name]} samples"
         for name in takes if len(fragments[name]) > slot
     ]
-    for name, codes in read_bank(pathlib.Path("slot.bank").read_bytes()).items():
+    for name, codes in bank_file.read("slot.bank").items():
         assert kept[name] <= len(play(codes)) <= 4 * slot, (name, slot)
         assert codes == fragments[name] or len(fragments[name]) > slot, (name, slot)
 
@@ -187,17 +162,17 @@ while len(tried) < 4 * len(SMALL_MOVES) or state != REST or len(codes) % 4:
     state = advance(state, code)
 
 packed = bytes(sum(codes[at + i] << 2 * i for i in range(4)) for at in range(0, len(codes), 4))
-pathlib.Path("wander.bank").write_bytes(write_bank("wander", packed))
+bank_file.write("wander.bank", {"wander": packed})
 assert listen("wander.bank", "wander") == play(packed)
 
 # An older bank may have an empty fragment, which plays as nothing.
-pathlib.Path("hollow.bank").write_bytes(write_bank("empty", b""))
+bank_file.write("hollow.bank", {"empty": b""})
 assert listen("hollow.bank", "empty") == []
 assert listen("hollow.bank", "+1", "empty", "+1") == [0] * 32
 
 # An older bank may have a name in Shift JIS, with its bad bytes escaped. It still plays, and isn't
 # taken for another.
-pathlib.Path("legacy.bank").write_bytes(write_bank("\U0010fe90V", packed))
+bank_file.write("legacy.bank", {"\U0010fe90V": packed})
 assert listen("legacy.bank", b"\x90V") == play(packed)
 other = [os.environ["PROGRAM"], "say", "legacy.bank", b"\x91V", "-o", "-"]
 assert subprocess.run(other, capture_output=True).returncode == 1

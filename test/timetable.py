@@ -8,8 +8,8 @@ import random
 import re
 import subprocess
 import unicodedata
-import zlib
 
+import bank_file
 import voice
 
 draw = random.Random(1)
@@ -117,10 +117,7 @@ assert run("build", *(f"{name}.wav" for name in known), "-o", "bank").returncode
 
 # An older build saved U+10FE90 with each of its bytes escaped, and allowed empty fragments.
 older = {"\U0010fef4\U0010fe8f\U0010feba\U0010fe90": bytes(3), "empty": b""}
-bank = pathlib.Path("bank").read_bytes()[:-4]
-for name, codes in older.items():
-    bank += bytes([len(name.encode())]) + name.encode() + bytes([len(codes)]) + codes
-pathlib.Path("bank").write_bytes(bank + zlib.crc32(bank).to_bytes(4, "little"))
+bank_file.write("bank", bank_file.read("bank") | older)
 known |= {"\U0010fe90", "empty"}
 
 accepted = 0
