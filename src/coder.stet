@@ -1,5 +1,5 @@
 // Codes a recording both ways, measures what each would play, and chooses between them.
-import ./decoder { Code, rest, sound, state_after }
+import ./decoder { Code, large_bit, rest, sound, state_after }
 import ./distortion { error_up_to, squared_error }
 import ./fragment { Fragment, has_short_quiet_tail }
 import ./greedy
@@ -18,15 +18,13 @@ pub fn encode(recording: [i16]) -> Coding {
   spec fallback = Fragment.with_tail(greedy.encode(recording))
   claim is_no_worse(result.fragment, fallback, recording)
   claim has_short_quiet_tail(unpacked(result.fragment.bytes), recording.size)
-  claim if recording.is_empty() { result.fragment.bytes.is_empty() }
 
-  // One sample is silent once it's faded, so it needs no tail, and fits in any slot.
-  claim if recording.size == 1 and recording[0] == 0 { result.fragment.bytes.size == 1 } by {
-    if recording.size == 1 and recording[0] == 0 {
-      first_code(greedy.encode(recording), fallback, recording)
-      first_code(search.encode(recording), searched, recording)
-      prove greedy.is_nearest(rest, greedy.encode(recording)[0], 0)
-      prove rest.next(0).level == 0
+  // Silence needs no tail. The greedy coding of it is exact, so the chosen one is too.
+  claim if is_silence(recording) { result.fragment.bytes.size == recording.size.ceil_div(4) } by {
+    if is_silence(recording) {
+      greedy_rests_in_silence(greedy.encode(recording), recording)
+      only_rest_matches_silence(greedy.encode(recording), fallback, recording)
+      only_rest_matches_silence(search.encode(recording), searched, recording)
     }
   }
 
@@ -41,17 +39,42 @@ pub fn encode(recording: [i16]) -> Coding {
   )
 }
 
-// A code plays one silent sample exactly just when it leaves the decoder at rest.
-proof fn first_code(voice: [Code], fragment: Fragment, recording: [i16]) {
-  require voice.size == 1, voice.is_prefix_of(unpacked(fragment.bytes))
-  require recording.size == 1, recording[0] == 0
+spec fn is_silence(recording: [i16]) -> Bool {
+  every sample in recording { sample == 0 }
+}
 
-  claim state_after(voice) == rest.next(voice[0])
-  claim (error_up_to(1, sound(unpacked(fragment.bytes)), recording) <= 0)
-    == (state_after(voice) == rest)
+// At rest, a small move is 0.
+spec fn stays_at_rest(voice: [Code]) -> Bool {
+  every code in voice { code < large_bit }
+}
 
-  codes = unpacked(fragment.bytes)
-  prove sound(codes)[0] == state_after(codes[..1]).level
+proof fn greedy_rests_in_silence(voice: [Code], recording: [i16]) {
+  require is_silence(recording), voice.size <= recording.size
+  require every at, code in voice {
+    greedy.is_nearest(state_after(voice[..at]), code, recording[at])
+  }
+
+  claim stays_at_rest(voice) and state_after(voice) == rest
+
+  if voice.size > 0 {
+    greedy_rests_in_silence(voice[..voice.size - 1], recording)
+    prove rest.next(0).level == 0
+  }
+}
+
+proof fn only_rest_matches_silence(voice: [Code], fragment: Fragment, recording: [i16]) {
+  require is_silence(recording), voice.size <= recording.size
+  require voice.is_prefix_of(unpacked(fragment.bytes))
+
+  spec error = error_up_to(voice.size, sound(unpacked(fragment.bytes)), recording)
+  claim error >= 0 and (error == 0) == stays_at_rest(voice)
+  claim if stays_at_rest(voice) { state_after(voice) == rest }
+
+  if voice.size > 0 {
+    only_rest_matches_silence(voice[..voice.size - 1], fragment, recording)
+    codes = unpacked(fragment.bytes)
+    prove sound(codes)[voice.size - 1] == state_after(codes[..voice.size]).level
+  }
 }
 
 spec fn is_no_worse(fragment: Fragment, rival: Fragment, recording: [i16]) -> Bool {

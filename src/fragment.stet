@@ -31,7 +31,6 @@ pub fn Fragment.with_tail(voice: [Code]) -> Fragment {
   claim terminates
   claim voice.is_prefix_of(unpacked(result.bytes))
   claim has_short_quiet_tail(unpacked(result.bytes), voice.size)
-  claim if voice.is_empty() { result.bytes.is_empty() }
   claim if state_after(voice) == rest { result.bytes.size == voice.size.ceil_div(4) }
 
   var state = rest

@@ -44,7 +44,8 @@ pub fn fit(take recording: Audio, max_bytes: SlotSize?) -> Fitted {
 
   claim if max_bytes is some(limit) { result.audio.samples.size >= min(full_size, 4 * limit - 54) }
 
-  // Even the smallest slot keeps something.
+  // Even the smallest slot keeps something. One sample is silent once it's faded, and
+  // `coder.encode` claims that silence needs no tail, so it takes just one byte.
   claim if full_size > 0 { result.audio.samples.size > 0 }
 
   room = max_bytes else return fade_and_code(recording)
