@@ -56,10 +56,7 @@ proof fn greedy_rests_in_silence(voice: [Code], recording: [i16]) {
 
   claim stays_at_rest(voice) and state_after(voice) == rest
 
-  if voice.size > 0 {
-    greedy_rests_in_silence(voice[..voice.size - 1], recording)
-    prove rest.next(0).level == 0
-  }
+  if voice.size > 0 { greedy_rests_in_silence(voice[..voice.size - 1], recording) }
 }
 
 proof fn only_rest_matches_silence(voice: [Code], fragment: Fragment, recording: [i16]) {
